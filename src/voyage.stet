@@ -1,0 +1,43 @@
+// The whole game, including its secrets. Other modules see it only through an Outlook.
+import random
+import ./chart { Port, Route, port_count, route_count }
+import ./mail { Captain, Kind, Letter, Place, captain_count }
+import ./outlook { Outlook, barrel_limit, hand_limit }
+
+pub type Voyage {
+  // Indexed by LetterId.
+  letters: List<Letter>,
+  // Indexed by Captain.
+  routes: [Route; captain_count],
+  rng: random.Rng,
+}
+
+// The barrel starts full, so that there's something to take, and to learn from, on the first turn.
+pub fn Voyage.new(seed: u64) -> Voyage {
+  var rng = random.new(seed), letters = List<Letter>()
+  var routes = [Route { number: 0 }; captain_count]
+  for writer in Captain.all {
+    routes[Int(writer)] = Route { number: rng.below(route_count) }
+    for _ in 0..barrel_limit { letters.push(write_letter(writer, :barrel, edit rng)) }
+    for _ in 0..hand_limit { letters.push(write_letter(writer, :hand, edit rng)) }
+  }
+
+  Voyage { letters, routes, rng }
+}
+
+fn write_letter(writer: Captain, place: Place, edit rng: random.Rng) -> Letter {
+  port = Port.all[rng.below(port_count)]
+  Letter { writer, port, kind: Kind.all[rng.below(Kind.all.size)], place }
+}
+
+pub fn Voyage.outlook(self, captain: Captain) -> Outlook {
+  Outlook {
+    captain,
+    route: @routes[Int(captain)],
+    letters: @letters.map(letter => as_seen_by(captain, letter)),
+  }
+}
+
+fn as_seen_by(captain: Captain, letter: Letter) -> Letter? {
+  if letter.place is :hand and letter.writer != captain { none } else { letter }
+}
