@@ -1,17 +1,45 @@
 // What one captain knows. The screen and the computer captains are given nothing else.
 import ./chart { Route }
-import ./mail { Captain, Letter, LetterId, Place }
+import ./mail { Captain, Letter, LetterId, Place, captain_count }
 
 pub const hand_limit = 5
+pub const hold_limit = 3
 
 // How many letters each captain may have waiting in the barrel.
 pub const barrel_limit = 2
+
+// Each captain has one turn a week.
+pub const week_count = 14
+pub const turn_count = week_count * captain_count
+
+pub type TurnsTaken = Int where 0 <= it <= turn_count
 
 pub data Outlook {
   captain: Captain,
   route: Route,
   // Indexed by LetterId. A letter in another captain's hand is none.
   letters: List<Letter?>,
+  turns_taken: TurnsTaken,
+}
+
+// Returns whose turn it is, or none once the voyage is over.
+pub fn Outlook.turn(self) -> Captain? {
+  if @turns_taken < turn_count { Captain.all[@turns_taken % captain_count] } else { none }
+}
+
+pub fn Outlook.letter(self, id: LetterId) -> Letter? {
+  if id < @letters.size { @letters[id] } else { none }
+}
+
+// Returns how many letters this captain has waiting in the barrel.
+pub fn Outlook.barrel_count(self) -> Size {
+  @letters.count(
+    seen => seen is some(letter) and letter.place is :barrel and letter.writer == @captain
+  )
+}
+
+pub fn Outlook.hold_count(self, carrier: Captain) -> Size {
+  @letters.count(seen => seen is some(letter) and letter.place == :hold(carrier))
 }
 
 // Returns the letters in a place, oldest first.

@@ -2,13 +2,15 @@
 import random
 import ./chart { Port, Route, port_count, route_count }
 import ./mail { Captain, Kind, Letter, Place, captain_count }
-import ./outlook { Outlook, barrel_limit, hand_limit }
+import ./outlook { Outlook, TurnsTaken, barrel_limit, hand_limit }
+import ./rules { Move }
 
 pub type Voyage {
   // Indexed by LetterId.
   letters: List<Letter>,
   // Indexed by Captain.
   routes: [Route; captain_count],
+  turns_taken: TurnsTaken = 0,
   rng: random.Rng,
 }
 
@@ -35,9 +37,27 @@ pub fn Voyage.outlook(self, captain: Captain) -> Outlook {
     captain,
     route: @routes[Int(captain)],
     letters: @letters.map(letter => as_seen_by(captain, letter)),
+    turns_taken: @turns_taken,
   }
 }
 
 fn as_seen_by(captain: Captain, letter: Letter) -> Letter? {
   if letter.place is :hand and letter.writer != captain { none } else { letter }
+}
+
+// Fails with a Refusal if the rules don't allow the move.
+pub fn Voyage.play(edit self, captain: Captain, move: Move) {
+  if rules.refusal(@outlook(captain), move) is some(reason) { fail reason }
+
+  match move {
+    :drop(id) => @letters[id].place = :barrel
+    :swap(dropped, withdrawn) => {
+      @letters[dropped].place = :barrel
+      @letters[withdrawn].place = :hand
+    }
+    :pick_up(id) => @letters[id].place = :hold(captain)
+    :wait => {}
+  }
+
+  @turns_taken += 1
 }

@@ -12,3 +12,70 @@ test "a seed always deals the same voyage, and another seed deals another" {
   expect Voyage.new(1).letters != Voyage.new(2).letters
   expect Voyage.new(1).routes != Voyage.new(2).routes
 }
+
+fn note(writer: Captain, port: Port, place: Place) -> Letter {
+  Letter { writer, port, kind: :note, place }
+}
+
+// Every ship is bound for Acapulco, Panama, Lima and Chiloe, in that order.
+fn voyage_with(letters: [Letter]) -> Voyage {
+  Voyage { letters, routes: [Route { number: 0 }; 4], rng: random.new(0) }
+}
+
+fn Voyage.places(self) -> List<Place> { @letters.map(letter => letter.place) }
+
+test "a letter goes from its writer's hand to the barrel, and on to a rival's hold" {
+  var game = voyage_with([note(:you, :lima, :hand)])
+  game.play(:you, :drop(0))
+  expect game.places() == [:barrel]
+  game.play(:ada, :pick_up(0))
+  expect game.places() == [:hold(:ada)]
+  expect game.play(:bo, :pick_up(0)) fails :not_in_barrel
+}
+
+test "a pickup has to be a rival's letter, from the barrel, for a port on the route" {
+  var game = voyage_with([
+    note(:you, :lima, :barrel),
+    note(:ada, :sydney, :barrel),
+    note(:ada, :lima, :hand),
+  ])
+  expect game.play(:you, :pick_up(0)) fails :own_letter
+  expect game.play(:you, :pick_up(1)) fails :off_route
+  expect game.play(:you, :pick_up(each(2, 3))) fails :not_in_barrel
+  expect game.turns_taken == 0
+}
+
+test "a hold takes three letters" {
+  cargo = List.filled(2, note(:bo, :lima, :hold(:you)))
+  var game = voyage_with(List.filled(2, note(:ada, :lima, :barrel)) + cargo)
+  game.play(:you, :pick_up(0))
+  for rival in Captain.all[1..] { game.play(rival, :wait) }
+  expect game.play(:you, :pick_up(1)) fails :hold_full
+}
+
+test "a third letter can only be left by taking one of your own back" {
+  mine = note(:you, :lima, :barrel)
+  var game = voyage_with([mine, mine, note(:you, :sydney, :hand), note(:ada, :lima, :barrel)])
+  expect game.play(:you, :drop(2)) fails :barrel_full
+  expect game.play(:you, :swap(2, 3)) fails :not_yours
+  expect game.play(:you, :swap(2, 2)) fails :not_in_barrel
+  expect game.play(:you, :swap(0, 1)) fails :not_in_hand
+  expect rules.allowed_moves(game.outlook(:you)) == [:wait, :pick_up(3), :swap(2, 0), :swap(2, 1)]
+  game.play(:you, :swap(2, 1))
+  expect game.places() == [:barrel, :hand, :barrel, :barrel]
+}
+
+test "nobody can drop a rival's letter" {
+  var game = voyage_with([note(:ada, :lima, :hand)])
+  expect game.play(:you, :drop(0)) fails :not_in_hand
+}
+
+test "captains move in turn, for fourteen weeks" {
+  var game = voyage_with([])
+  expect game.play(:ada, :wait) fails :not_your_turn
+  for _ in 0..14 {
+    for captain in Captain.all { game.play(captain, :wait) }
+  }
+
+  expect game.play(:you, :wait) fails :voyage_over
+}

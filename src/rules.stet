@@ -1,0 +1,64 @@
+// The moves, and when each is allowed. That depends only on what the mover knows, so a refusal
+// can't give a secret away.
+import ./mail { LetterId }
+import ./outlook { Outlook, barrel_limit, hold_limit }
+
+pub type Move =
+  | drop(LetterId)
+  // Drops one letter, and takes another of the same writer's back from the barrel.
+  | swap(dropped: LetterId, withdrawn: LetterId)
+  | pick_up(LetterId)
+  | wait
+
+pub table Refusal | message: Str {
+  voyage_over     | "The voyage is over."
+  not_your_turn   | "It isn't your turn."
+  not_in_hand     | "That letter isn't in your hand."
+  not_in_barrel   | "That letter isn't in the barrel."
+  not_yours       | "You can only take back a letter that you wrote."
+  barrel_full     | "You already have two letters in the barrel."
+  own_letter      | "You can't carry your own letter."
+  off_route       | "That port isn't ahead on your route."
+  hold_full       | "Your hold is full. Sail, to deliver some of it."
+}
+
+// Returns why the captain can't make this move now, or none if it's allowed.
+pub fn refusal(seen: Outlook, move: Move) -> Refusal? {
+  turn = seen.turn() else return :voyage_over
+  if turn != seen.captain { return :not_your_turn }
+
+  match move {
+    :drop(id) | :swap(id, _) if seen.letter(id)?.place != :hand => :not_in_hand
+    :drop(_) => if seen.barrel_count() >= barrel_limit { :barrel_full } else { none }
+    :swap(_, withdrawn) => withdrawal_refusal(seen, withdrawn)
+    :pick_up(id) => pickup_refusal(seen, id)
+    :wait => none
+  }
+}
+
+fn withdrawal_refusal(seen: Outlook, id: LetterId) -> Refusal? {
+  letter = seen.letter(id) else return :not_in_barrel
+  if letter.place is not :barrel { return :not_in_barrel }
+  if letter.writer != seen.captain { return :not_yours }
+  none
+}
+
+fn pickup_refusal(seen: Outlook, id: LetterId) -> Refusal? {
+  letter = seen.letter(id) else return :not_in_barrel
+  if letter.place is not :barrel { return :not_in_barrel }
+  if letter.writer == seen.captain { return :own_letter }
+  if not seen.route.is_bound_for(letter.port, from: 0) { return :off_route }
+  if seen.hold_count(seen.captain) >= hold_limit { return :hold_full }
+  none
+}
+
+pub fn allowed_moves(seen: Outlook) -> List<Move> {
+  var moves: List<Move> = [:wait]
+  for (id, _) in seen.letters_in(:barrel) { moves.push(:pick_up(id)) }
+  for (id, _) in seen.letters_in(:hand) {
+    moves.push(:drop(id))
+    for (withdrawn, _) in seen.left_by(seen.captain) { moves.push(:swap(id, withdrawn)) }
+  }
+
+  moves.filter(move => refusal(seen, move) is none)
+}
