@@ -1,6 +1,7 @@
 // What one captain knows. The screen and the computer captains are given nothing else.
-import ./chart { Route }
+import ./chart { Port, Route }
 import ./mail { Captain, Letter, LetterId, Place, captain_count }
+import ./wake { Wake }
 
 pub const hand_limit = 5
 pub const hold_limit = 3
@@ -19,12 +20,22 @@ pub data Outlook {
   route: Route,
   // Indexed by LetterId. A letter in another captain's hand is none.
   letters: List<Letter?>,
+  // Indexed by Captain.
+  wakes: [Wake; captain_count],
   turns_taken: TurnsTaken,
 }
 
 // Returns whose turn it is, or none once the voyage is over.
 pub fn Outlook.turn(self) -> Captain? {
   if @turns_taken < turn_count { Captain.all[@turns_taken % captain_count] } else { none }
+}
+
+pub fn Outlook.wake(self, captain: Captain) -> read Wake { @wakes[Int(captain)] }
+
+pub fn Outlook.next_port(self) -> Port { @route.port(@wake(@captain).next_leg()) }
+
+pub fn Outlook.is_bound_for(self, port: Port) -> Bool {
+  @route.is_bound_for(port, from: @wake(@captain).next_leg())
 }
 
 pub fn Outlook.letter(self, id: LetterId) -> Letter? {

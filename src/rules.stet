@@ -8,6 +8,7 @@ pub type Move =
   // Drops one letter, and takes another of the same writer's back from the barrel.
   | swap(dropped: LetterId, withdrawn: LetterId)
   | pick_up(LetterId)
+  | sail
   | wait
 
 pub table Refusal | message: Str {
@@ -19,7 +20,8 @@ pub table Refusal | message: Str {
   barrel_full     | "You already have two letters in the barrel."
   own_letter      | "You can't carry your own letter."
   off_route       | "That port isn't ahead on your route."
-  hold_full       | "Your hold is full. Sail, to deliver some of it."
+  hold_full       | "Your hold is full."
+  only_home_left  | "Only your home port is left. You'll sail there when the last week ends."
 }
 
 // Returns why the captain can't make this move now, or none if it's allowed.
@@ -32,6 +34,7 @@ pub fn refusal(seen: Outlook, move: Move) -> Refusal? {
     :drop(_) => if seen.barrel_count() >= barrel_limit { :barrel_full } else { none }
     :swap(_, withdrawn) => withdrawal_refusal(seen, withdrawn)
     :pick_up(id) => pickup_refusal(seen, id)
+    :sail => if seen.wake(seen.captain).has_only_home_left() { :only_home_left } else { none }
     :wait => none
   }
 }
@@ -47,13 +50,13 @@ fn pickup_refusal(seen: Outlook, id: LetterId) -> Refusal? {
   letter = seen.letter(id) else return :not_in_barrel
   if letter.place is not :barrel { return :not_in_barrel }
   if letter.writer == seen.captain { return :own_letter }
-  if not seen.route.is_bound_for(letter.port, from: 0) { return :off_route }
+  if not seen.is_bound_for(letter.port) { return :off_route }
   if seen.hold_count(seen.captain) >= hold_limit { return :hold_full }
   none
 }
 
 pub fn allowed_moves(seen: Outlook) -> List<Move> {
-  var moves: List<Move> = [:wait]
+  var moves: List<Move> = [:wait, :sail]
   for (id, _) in seen.letters_in(:barrel) { moves.push(:pick_up(id)) }
   for (id, _) in seen.letters_in(:hand) {
     moves.push(:drop(id))

@@ -2,14 +2,16 @@
 import random
 import ./chart { Port, Route, port_count, route_count }
 import ./mail { Captain, Kind, Letter, Place, captain_count }
-import ./outlook { Outlook, TurnsTaken, barrel_limit, hand_limit }
+import ./outlook { Outlook, TurnsTaken, barrel_limit, hand_limit, turn_count }
 import ./rules { Move }
+import ./wake { Wake }
 
 pub type Voyage {
   // Indexed by LetterId.
   letters: List<Letter>,
-  // Indexed by Captain.
+  // These two are indexed by Captain.
   routes: [Route; captain_count],
+  wakes: [Wake; captain_count] = [Wake {}, Wake {}, Wake {}, Wake {}],
   turns_taken: TurnsTaken = 0,
   rng: random.Rng,
 }
@@ -37,6 +39,7 @@ pub fn Voyage.outlook(self, captain: Captain) -> Outlook {
     captain,
     route: @routes[Int(captain)],
     letters: @letters.map(letter => as_seen_by(captain, letter)),
+    wakes: @wakes,
     turns_taken: @turns_taken,
   }
 }
@@ -55,9 +58,45 @@ pub fn Voyage.play(edit self, captain: Captain, move: Move) {
       @letters[dropped].place = :barrel
       @letters[withdrawn].place = :hand
     }
-    :pick_up(id) => @letters[id].place = :hold(captain)
+    :pick_up(id) => {
+      @letters[id].place = :hold(captain)
+      @wakes[Int(captain)].pickups.push(@letters[id].port)
+    }
+    :sail => {
+      edit wake = @wakes[Int(captain)]
+      port = @routes[Int(captain)].port(wake.next_leg())
+      wake.calls.push(port)
+      deliver(edit @letters, captain, port)
+      refill_hand(edit @letters, captain, edit @rng)
+    }
     :wait => {}
   }
 
   @turns_taken += 1
+  if @turns_taken == turn_count { deliver_the_rest(edit @letters) }
+}
+
+fn deliver(edit letters: List<Letter>, carrier: Captain, port: Port) {
+  for edit letter in letters {
+    if letter.place == :hold(carrier) and letter.port == port {
+      letter.place = :destination(carrier)
+    }
+  }
+}
+
+// When the voyage ends, each ship sails the rest of its route, which covers all that it holds.
+fn deliver_the_rest(edit letters: List<Letter>) {
+  for edit letter in letters {
+    if letter.place is :hold(carrier) { letter.place = :destination(carrier) }
+  }
+}
+
+fn refill_hand(edit letters: List<Letter>, writer: Captain, edit rng: random.Rng) {
+  in_hand = letters.count(letter => letter.place is :hand and letter.writer == writer)
+  for _ in in_hand..hand_limit { letters.push(write_letter(writer, :hand, edit rng)) }
+}
+
+// Returns every captain's route once the voyage is over, and none before.
+pub fn Voyage.revealed_routes(self) -> [Route; captain_count]? {
+  if @turns_taken == turn_count { @routes } else { none }
 }

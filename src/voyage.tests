@@ -60,7 +60,8 @@ test "a third letter can only be left by taking one of your own back" {
   expect game.play(:you, :swap(2, 3)) fails :not_yours
   expect game.play(:you, :swap(2, 2)) fails :not_in_barrel
   expect game.play(:you, :swap(0, 1)) fails :not_in_hand
-  expect rules.allowed_moves(game.outlook(:you)) == [:wait, :pick_up(3), :swap(2, 0), :swap(2, 1)]
+  expect rules.allowed_moves(game.outlook(:you))
+    == [:wait, :sail, :pick_up(3), :swap(2, 0), :swap(2, 1)]
   game.play(:you, :swap(2, 1))
   expect game.places() == [:barrel, :hand, :barrel, :barrel]
 }
@@ -78,4 +79,47 @@ test "captains move in turn, for fourteen weeks" {
   }
 
   expect game.play(:you, :wait) fails :voyage_over
+}
+
+// Makes your move, and then has the rivals wait.
+fn Voyage.play_week(edit self, move: Move) {
+  @play(:you, move)
+  for rival in Captain.all[1..] { @play(rival, :wait) }
+}
+
+test "sailing delivers only this ship's mail for the next port" {
+  var game = voyage_with([
+    note(:ada, :acapulco, :hold(:you)),
+    note(:ada, :panama, :hold(:you)),
+    note(:ada, :acapulco, :hold(:bo)),
+    note(:ada, :acapulco, :barrel),
+  ])
+  game.play_week(:sail)
+  expect game.places()[..4] == [:destination(:you), :hold(:you), :hold(:bo), :barrel]
+  expect game.play(:you, :pick_up(3)) fails :off_route
+}
+
+test "the crew writes letters in port until the hand is full" {
+  var game = voyage_with(List.filled(3, note(:you, :lima, :hand)))
+  game.play_week(:sail)
+  expect game.outlook(:you).letters_in(:hand).size == 5 and game.letters.size == 5
+  game.play_week(:sail)
+  expect game.letters.size == 5
+}
+
+test "everyone sees pickups and sailings, and a drop leaves no wake" {
+  var game = voyage_with([note(:ada, :lima, :barrel), note(:you, :tahiti, :hand)])
+  for move in [Move.pick_up(0), :drop(1), :sail] { game.play_week(move) }
+  expect game.outlook(:cruz).wake(:you) == Wake { calls: [:acapulco], pickups: [:lima] }
+}
+
+test "ships go home, and routes are revealed, only when the last week ends" {
+  var game = voyage_with([note(:ada, :chiloe, :hold(:you)), note(:ada, :lima, :barrel)])
+  for _ in 0..3 { game.play_week(:sail) }
+  expect game.play(:you, :sail) fails :only_home_left
+  for _ in 3..13 { game.play_week(:wait) }
+  expect game.revealed_routes() is none and game.places()[0] == :hold(:you)
+  game.play_week(:wait)
+  expect game.revealed_routes() == game.routes
+  expect game.places()[..2] == [:destination(:you), :barrel]
 }
