@@ -1,0 +1,26 @@
+import ./mail { Kind, Place }
+import ./voyage { Voyage }
+
+fn seeing(letters: [Letter?]) -> Outlook { Outlook { ..Voyage.new(0).outlook(:you), letters } }
+
+fn mail(writer: Captain, kind: Kind, place: Place) -> Letter {
+  Letter { writer, port: :lima, kind, place }
+}
+
+test "a delivery pays its writer and its carrier" {
+  seen =
+    seeing([mail(:ada, :parcel, :destination(:you)), none, mail(:you, :note, :destination(:bo))])
+  expect earnings(seen, :you) == Earnings { as_writer: 2, as_carrier: 5 }
+  expect Captain.all.map(captain => earnings(seen, captain).total()) == [7, 5, 2, 0]
+  expect leaders(seen) == [:you]
+}
+
+test "a letter pays nothing until it's delivered" {
+  seen = seeing([mail(:you, :parcel, each(:hand, :barrel, :hold(:ada)))])
+  expect earnings(seen, each(Captain.all)).total() == 0
+}
+
+test "captains who tie share the lead" {
+  expect leaders(seeing([mail(:ada, :bill, :destination(:cruz))])) == [:ada, :cruz]
+  expect leaders(seeing([])).size == 4
+}
