@@ -10,7 +10,7 @@ pub const hold_limit = 3
 pub const barrel_limit = 2
 
 // Each captain has one turn a week.
-pub const week_count = 14
+pub const week_count = 12
 pub const turn_count = week_count * captain_count
 
 pub type TurnsTaken = Int where 0 <= it <= turn_count

@@ -71,10 +71,10 @@ test "nobody can drop a rival's letter" {
   expect game.play(:you, :drop(0)) fails :not_in_hand
 }
 
-test "captains move in turn, for fourteen weeks" {
+test "captains move in turn, for twelve weeks" {
   var game = voyage_with([])
   expect game.play(:ada, :wait) fails :not_your_turn
-  for _ in 0..14 {
+  for _ in 0..12 {
     for captain in Captain.all { game.play(captain, :wait) }
   }
 
@@ -117,7 +117,7 @@ test "ships go home, and routes are revealed, only when the last week ends" {
   var game = voyage_with([note(:ada, :chiloe, :hold(:you)), note(:ada, :lima, :barrel)])
   for _ in 0..3 { game.play_week(:sail) }
   expect game.play(:you, :sail) fails :only_home_left
-  for _ in 3..13 { game.play_week(:wait) }
+  for _ in 3..11 { game.play_week(:wait) }
   expect game.revealed_routes() is none and game.places()[0] == :hold(:you)
   game.play_week(:wait)
   expect game.revealed_routes() == game.routes
