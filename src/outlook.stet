@@ -30,6 +30,9 @@ pub fn Outlook.turn(self) -> Captain? {
   if @turns_taken < turn_count { Captain.all[@turns_taken % captain_count] } else { none }
 }
 
+// Counts from 1, and stays at the last week once the voyage is over.
+pub fn Outlook.week(self) -> Int { min(@turns_taken / captain_count + 1, week_count) }
+
 pub fn Outlook.wake(self, captain: Captain) -> read Wake { @wakes[Int(captain)] }
 
 pub fn Outlook.next_port(self) -> Port { @route.port(@wake(@captain).next_leg()) }

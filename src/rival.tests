@@ -1,0 +1,91 @@
+import random
+import ./chart { Route }
+import ./mail { Kind, Place }
+import ./postage
+import ./voyage { Voyage }
+import ./wake { Wake }
+
+// It's Ada's first turn. She's bound for Acapulco, Panama, Lima and Chiloe, in that order.
+fn ada_sees(letters: [Letter?], your_wake: Wake = Wake {}) -> Outlook {
+  Outlook {
+    captain: :ada,
+    route: Route { number: 0 },
+    letters,
+    wakes: [your_wake, Wake {}, Wake {}, Wake {}],
+    turns_taken: 1,
+  }
+}
+
+fn mail(writer: Captain, kind: Kind, port: Port, place: Place) -> Letter {
+  Letter { writer, port, kind, place }
+}
+
+fn bills(ports: [Port], place: Place) -> List<Letter?> {
+  ports.map(port => some(mail(:ada, :bill, port, place)))
+}
+
+test "a captain leaves mail for the port that you were seen to want" {
+  hand = bills([:lima, :sydney, :monterey], :hand)
+  expect choose(ada_sees(hand, Wake { pickups: [:lima] })) == :drop(0)
+  expect choose(ada_sees(hand, Wake { pickups: [:sydney] })) == :drop(1)
+}
+
+test "a captain leaves mail for a port that's ahead of you, though you took none for it" {
+  hand = bills([:lima, :sydney, :manila], :hand)
+  expect choose(ada_sees(hand, Wake { calls: [:lima, :rapa_nui] })) == :drop(1)
+}
+
+test "a captain takes back the letter that's least likely to be carried" {
+  letters = bills([:sydney, :lima], :barrel) + bills(List.filled(5, Port.tahiti), :hand)
+  wake = Wake { calls: [:lima], pickups: [:tahiti, :sydney] }
+  expect choose(ada_sees(letters, wake)) is :swap(_, 1)
+}
+
+test "a captain takes the best-paying letter that's on the way" {
+  letters: List<Letter?> = [
+    mail(:you, :note, :acapulco, :barrel),
+    mail(:bo, :love_letter, :acapulco, :barrel),
+    mail(:bo, :parcel, :sydney, :barrel),
+  ]
+  expect choose(ada_sees(letters)) == :pick_up(1)
+}
+
+test "a captain with a full hold and nothing to drop sails" {
+  cargo = List.filled(3, some(mail(:bo, :note, :acapulco, :hold(:ada))))
+  expect choose(ada_sees(cargo)) == :sail
+}
+
+// Returns your postage over many voyages against three computer captains.
+fn your_postage(strategy: fn(Outlook) -> Move) -> Int {
+  var total = 0
+  for seed in 0..60 {
+    var game = Voyage.new(u64(seed))
+    while game.outlook(:you).turn() is some(captain) {
+      seen = game.outlook(captain)
+      move = if captain is :you { strategy(seen) } else { choose(seen) }
+      game.play(captain, move) catch reason { panic("{reason.message}") }
+    }
+
+    total += postage.earnings(game.outlook(:you), :you).total()
+  }
+
+  total
+}
+
+fn ignoring_rivals(seen: Outlook) -> Outlook {
+  var blind = copy seen
+  for other in Captain.all {
+    if other != seen.captain { blind.wakes[Int(other)] = Wake {} }
+  }
+
+  blind
+}
+
+test "watching rivals pays better than ignoring them, and that pays better than luck" {
+  set_time_limit(120s)
+  var rng = random.new(1)
+  watching = your_postage(choose)
+  ignoring = your_postage(seen => choose(ignoring_rivals(seen)))
+  lucky = your_postage(seen => rng.choice(rules.allowed_moves(seen)) else panic("no move"))
+  expect watching > ignoring and ignoring > lucky
+}
