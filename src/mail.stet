@@ -12,11 +12,11 @@ pub table Captain | title: Str {
 pub const captain_count = 4
 
 // Postage is in pence.
-pub table Kind | title: Str    | postage: Int {
-  note         | "note"        | 2
-  bill         | "bill"        | 3
-  love_letter  | "love letter" | 4
-  parcel       | "parcel"      | 5
+pub table Kind | title: Str | postage: Int {
+  note         | "note"     | 2
+  bill         | "bill"     | 3
+  poem         | "poem"     | 4
+  parcel       | "parcel"   | 5
 }
 
 pub type Place =

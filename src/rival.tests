@@ -44,7 +44,7 @@ test "a captain takes back the letter that's least likely to be carried" {
 test "a captain takes the best-paying letter that's on the way" {
   letters: List<Letter?> = [
     mail(:you, :note, :acapulco, :barrel),
-    mail(:bo, :love_letter, :acapulco, :barrel),
+    mail(:bo, :poem, :acapulco, :barrel),
     mail(:bo, :parcel, :sydney, :barrel),
   ]
   expect choose(ada_sees(letters)) == :pick_up(1)

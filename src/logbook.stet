@@ -1,0 +1,36 @@
+// Puts moves into words. It works from what the player can see, so it can't tell them too much.
+import ./mail { Captain, Letter, LetterId }
+import ./outlook { Outlook }
+import ./rules { Move }
+
+pub data Entry { captain: Captain, move: Move, text: Text }
+
+// `before` and `after` are what the player saw on each side of the move.
+pub fn entry(captain: Captain, move: Move, before: Outlook, after: Outlook) -> Entry {
+  deed = match move {
+    :drop(id) => "left a {describe(moved(after, id))}"
+    :swap(id, _) => "swapped in a {describe(moved(after, id))}"
+    :pick_up(id) => "took {possessive(moved(after, id).writer)} {describe(moved(after, id))}"
+    :sail => describe_sailing(captain, before, after)
+    :wait => "waited"
+  }
+
+  Entry { captain, move, text: "{captain.title} {deed}" }
+}
+
+fn moved(after: Outlook, id: LetterId) -> Letter {
+  after.letter(id) else panic("everyone sees a letter that's dropped or picked up")
+}
+
+fn describe(letter: Letter) -> Text { "{letter.kind.title} for {letter.port.title}" }
+
+fn possessive(captain: Captain) -> Text {
+  if captain is :you { "your" } else { "{captain.title}'s" }
+}
+
+fn describe_sailing(captain: Captain, before: Outlook, after: Outlook) -> Text {
+  port = after.wake(captain).calls.last() else panic("a ship that has sailed has made a call")
+  cargo = before.letters_in(:hold(captain))
+  landed = cargo.sum(((_, letter)) => if letter.port == port { letter.kind.postage } else { 0 })
+  if landed == 0 { "sailed to {port.title}" } else { "sailed to {port.title}, landing {landed}d" }
+}
