@@ -16,7 +16,7 @@ pub table Kind | title: Str | postage: Int {
   note         | "note"     | 2
   bill         | "bill"     | 3
   poem         | "poem"     | 4
-  parcel       | "parcel"   | 5
+  diary        | "diary"    | 5
 }
 
 pub type Place =

@@ -9,14 +9,14 @@ fn mail(writer: Captain, kind: Kind, place: Place) -> Letter {
 
 test "a delivery pays its writer and its carrier" {
   seen =
-    seeing([mail(:ada, :parcel, :destination(:you)), none, mail(:you, :note, :destination(:bo))])
+    seeing([mail(:ada, :diary, :destination(:you)), none, mail(:you, :note, :destination(:bo))])
   expect earnings(seen, :you) == Earnings { as_writer: 2, as_carrier: 5 }
   expect Captain.all.map(captain => earnings(seen, captain).total()) == [7, 5, 2, 0]
   expect leaders(seen) == [:you]
 }
 
 test "a letter pays nothing until it's delivered" {
-  seen = seeing([mail(:you, :parcel, each(:hand, :barrel, :hold(:ada)))])
+  seen = seeing([mail(:you, :diary, each(:hand, :barrel, :hold(:ada)))])
   expect earnings(seen, each(Captain.all)).total() == 0
 }
 

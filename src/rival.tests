@@ -45,7 +45,7 @@ test "a captain takes the best-paying letter that's on the way" {
   letters: List<Letter?> = [
     mail(:you, :note, :acapulco, :barrel),
     mail(:bo, :poem, :acapulco, :barrel),
-    mail(:bo, :parcel, :sydney, :barrel),
+    mail(:bo, :diary, :sydney, :barrel),
   ]
   expect choose(ada_sees(letters)) == :pick_up(1)
 }

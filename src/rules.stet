@@ -46,7 +46,8 @@ fn withdrawal_refusal(seen: Outlook, id: LetterId) -> Refusal? {
   none
 }
 
-fn pickup_refusal(seen: Outlook, id: LetterId) -> Refusal? {
+// Returns why the captain couldn't pick this letter up, even on their turn.
+pub fn pickup_refusal(seen: Outlook, id: LetterId) -> Refusal? {
   letter = seen.letter(id) else return :not_in_barrel
   if letter.place is not :barrel { return :not_in_barrel }
   if letter.writer == seen.captain { return :own_letter }
