@@ -1,6 +1,6 @@
 // A voyage as the player takes part in it. This module knows nothing about the screen.
 import ./logbook
-import ./mail { Captain, LetterId }
+import ./mail { Captain, LetterId, captain_count }
 import ./outlook { Outlook }
 import ./rival
 import ./rules { Move }
@@ -18,6 +18,13 @@ pub type App {
 pub fn App.new(seed: u64) -> App { App { voyage: Voyage.new(seed) } }
 
 pub fn App.seen(self) -> Outlook { @voyage.outlook(:you) }
+
+// A ship that sails is away until its next turn.
+pub fn App.ships_away(self) -> List<Captain> {
+  @log.last_items(captain_count - 1)
+    .filter(entry => entry.move is :sail)
+    .map(entry => entry.captain)
+}
 
 pub fn App.attempt(edit self, move: Move) {
   @cancel()

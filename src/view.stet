@@ -2,8 +2,12 @@
 import extra/term_ui as ui
 import extra/tui { Frame, Run, Style }
 import ./app { App }
+import ./chart { route_length }
+import ./outlook { Outlook }
 import ./screen/cards
 import ./screen/ink { board_columns, board_rows }
+import ./screen/panel
+import ./screen/sea
 
 // Long enough to follow each computer captain's move.
 const rival_pause = 900ms
@@ -55,12 +59,24 @@ fn draw_centered(edit frame: Frame, app: App) {
 }
 
 fn draw_board(edit frame: Frame, app: App) {
-  cards.draw(edit frame, app.seen(), app.swapping_in)
+  seen = app.seen()
+  draw_title(edit frame, seen)
+  sea.draw(edit frame, seen, app.ships_away())
+  panel.draw_captains(edit frame, seen)
+  panel.draw_log(edit frame, app.log)
+  cards.draw(edit frame, seen, app.swapping_in)
   frame.put_row(1, prompt_row, [prompt(app)])
   frame.put_row(1, keys_row, key_hints(app).flat_map(((key, action)) => [
     Run { text: key, style: ink.strong },
     Run { text: " {action}  ", style: ink.faint },
   ]))
+}
+
+fn draw_title(edit frame: Frame, seen: Outlook) {
+  bar = Style { reverse: true }
+  ports = List.filled_by(route_length, leg => seen.route.port(leg).title)
+  frame.put(0, 0, "Your route: {ports.join(" > ")} ".pad_start(board_columns), bar)
+  frame.put(1, 0, "THE ISLAND MAIL BARREL", Style { ..bar, bold: true })
 }
 
 fn prompt(app: App) -> Run {

@@ -74,3 +74,21 @@ test "a window of any size can be drawn" (columns: u8, rows: u8) {
   _ = game.press("q")
   expect game.session.has_quit()
 }
+
+test "the board shows your route, and what each ship has been seen to do" {
+  var game = Sitting.new()
+  expect game.press("c g s").lines()[..12] == [
+    ` THE ISLAND MAIL BARREL         Your route: Lima > Acapulco > Honolulu > Manila`,
+    `      ╭── Monterey ──── Acapulco ──╮      ─ Week 3 of 12 ─── postage and cargo ─`,
+    `      │     A C            2       │       You    3d  Manila`,
+    `  Honolulu      _\|/_  ┌──┐     Panama    >Ada    3d  Monterey Monterey`,
+    `     3           /|\   ╞══╡        │       Bo     0d  Manila`,
+    `   Manila         |    ╞══╡      Lima      Cruz   0d  Monterey`,
+    `    4 B       ▄▄█████▄▄████▄▄    \Y/      ─ Logbook ────────────────────────────`,
+    `   Sydney    ~~~~~\A/~\B/~\C/~  Chiloe     You took Cruz's poem for Manila`,
+    `      │                            │       Ada took Bo's diary for Monterey`,
+    `      ╰─── Tahiti ───── Rapa Nui ──╯       Bo left a diary for Monterey`,
+    `                                           Cruz took Bo's diary for Monterey`,
+    ` 1-4 your route  A bound for  a been to    You sailed to Lima, landing 3d`,
+  ]
+}

@@ -1,0 +1,38 @@
+// The panel beside the chart.
+import extra/tui { Frame }
+import ../logbook
+import ../mail { Captain }
+import ../outlook { Outlook, week_count }
+import ../postage
+import ./ink
+
+const left = 42
+const width = ink.board_columns - left
+const log_lines = 5
+
+// Shows each captain's postage so far, and the ports that their cargo is for.
+pub fn draw_captains(edit frame: Frame, seen: Outlook) {
+  ink.heading(edit frame, left, 1, width, "Week {seen.week()} of {week_count}")
+  frame.put(left + 18, 1, " postage and cargo ", ink.faint)
+  for captain in Captain.all {
+    row = 2 + Int(captain)
+    if seen.turn() == captain { frame.put(left, row, ">", ink.strong_tint(captain)) }
+    total = "{postage.earnings(seen, captain).total()}d"
+    frame.put(
+      left + 1,
+      row,
+      "{captain.title.pad_end(5)}{total.pad_start(4)}",
+      ink.strong_tint(captain),
+    )
+
+    cargo = seen.letters_in(:hold(captain)).map(((_, letter)) => letter.port.title)
+    frame.put(left + 12, row, cargo.join(" "), ink.tint(captain))
+  }
+}
+
+pub fn draw_log(edit frame: Frame, log: [logbook.Entry]) {
+  ink.heading(edit frame, left, 6, width, "Logbook")
+  for at, entry in log.last_items(log_lines) {
+    frame.put(left + 1, 7 + at, entry.text, ink.tint(entry.captain))
+  }
+}
