@@ -4,9 +4,10 @@ import ./mail { Captain, LetterId, captain_count }
 import ./outlook { Outlook }
 import ./rival
 import ./rules { Move }
-import ./voyage { Voyage }
+import ./voyage { Routes, Voyage }
 
 pub type App {
+  pub readonly seed: u64,
   voyage: Voyage,
   pub readonly log: List<logbook.Entry> = [],
   // Why the player's last move was refused, if it was.
@@ -15,9 +16,13 @@ pub type App {
   pub readonly swapping_in: LetterId? = none,
 }
 
-pub fn App.new(seed: u64) -> App { App { voyage: Voyage.new(seed) } }
+pub fn App.new(seed: u64) -> App { App { seed, voyage: Voyage.new(seed) } }
 
 pub fn App.seen(self) -> Outlook { @voyage.outlook(:you) }
+
+pub fn App.revealed_routes(self) -> Routes? { @voyage.revealed_routes() }
+
+pub fn App.start_next_voyage(edit self) { self = App.new(@seed +% 1) }
 
 // A ship that sails is away until its next turn.
 pub fn App.ships_away(self) -> List<Captain> {

@@ -7,6 +7,7 @@ import ./outlook { Outlook }
 import ./screen/cards
 import ./screen/ink { board_columns, board_rows }
 import ./screen/panel
+import ./screen/reckoning
 import ./screen/sea
 
 // Long enough to follow each computer captain's move.
@@ -19,6 +20,11 @@ const keys_row = 23
 pub fn show(edit app: App) {
   ui.canvas((edit frame) => draw_centered(edit frame, app))
   if ui.is_pressed(:char('q')) { ui.quit() }
+  if app.revealed_routes() is not none {
+    if ui.is_pressed(:char('n')) { app.start_next_voyage() }
+    return
+  }
+
   handle_voyage_keys(edit app)
   if app.rival_to_move() is not none { pace_rivals(edit app) }
 }
@@ -61,10 +67,16 @@ fn draw_centered(edit frame: Frame, app: App) {
 fn draw_board(edit frame: Frame, app: App) {
   seen = app.seen()
   draw_title(edit frame, seen)
-  sea.draw(edit frame, seen, app.ships_away())
   panel.draw_captains(edit frame, seen)
   panel.draw_log(edit frame, app.log)
-  cards.draw(edit frame, seen, app.swapping_in)
+  if app.revealed_routes() is some(routes) {
+    sea.draw_revealed(edit frame, routes)
+    reckoning.draw(edit frame, seen, routes)
+  } else {
+    sea.draw(edit frame, seen, app.ships_away())
+    cards.draw(edit frame, seen, app.swapping_in)
+  }
+
   frame.put_row(1, prompt_row, [prompt(app)])
   frame.put_row(1, keys_row, key_hints(app).flat_map(((key, action)) => [
     Run { text: key, style: ink.strong },
@@ -84,7 +96,12 @@ fn prompt(app: App) -> Run {
     return Run { text: reason.message, style: Style { color: :red, bold: true } }
   }
 
-  captain = app.seen().turn() else return Run { text: "The voyage is over." }
+  seen = app.seen()
+  captain = seen.turn() else return Run {
+    text: "Voyage {app.seed} is over. {reckoning.verdict(seen)}",
+    style: ink.strong,
+  }
+
   text: Text = if captain is not :you {
     "{captain.title} is looking through the barrel..."
   } else if app.swapping_in is not none {
@@ -111,6 +128,8 @@ fn key_hints(app: App) -> List<(Text, Text)> {
     hints.push(("w", "wait"))
   } else if seen.turn() is not none {
     hints.push(("Space", "hurry"))
+  } else {
+    hints.push(("n", "new voyage"))
   }
 
   hints + [("q", "quit")]

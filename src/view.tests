@@ -1,4 +1,7 @@
 // A Session runs the view with no terminal.
+import ./rival
+import ./rules { Move }
+
 type Sitting { app: App, session: ui.Session }
 
 const escape = "\x1b"
@@ -91,4 +94,59 @@ test "the board shows your route, and what each ship has been seen to do" {
     `                                           Cruz took Bo's diary for Monterey`,
     ` 1-4 your route  A bound for  a been to    You sailed to Lima, landing 3d`,
   ]
+}
+
+// Returns the keys that make this move.
+fn keys_for(seen: Outlook, move: Move) -> Text {
+  match move {
+    :drop(id) | :pick_up(id) => key_for(seen, id)
+    :swap(dropped, withdrawn) => key_for(seen, dropped) + key_for(seen, withdrawn)
+    :sail => "s"
+    :wait => "w"
+  }
+}
+
+fn key_for(seen: Outlook, id: Int) -> Text {
+  slots = cards.hand_slots(seen) + cards.barrel_slots(seen)
+  slot = slots.first_where(slot => slot.card?.0 == id) else panic("that letter isn't on the board")
+  "{slot.key}"
+}
+
+// Plays by the keyboard, as a computer captain would in your seat.
+fn Sitting.play_to_the_end(edit self) -> Text {
+  for _ in 0..12 {
+    expect not @screen().contains("revealed")
+    seen = @app.seen()
+    _ = @press(keys_for(seen, rival.choose(seen)) + " ")
+  }
+
+  @screen()
+}
+
+test "the voyage ends with every route revealed and the postage totaled" {
+  var game = Sitting.new()
+  screen = game.play_to_the_end()
+  expect screen.contains("Y3 A2 B4 C2")
+  expect screen.lines()[12..] == [
+    "─ Every route revealed ─────────────────────────────────  wrote carried   total",
+    " * Cruz   Manila   > Honolulu > Monterey > Acapulco         33d     10d     43d",
+    "          -          -          5+5d       -",
+    "   Ada    Monterey > Honolulu > Manila   > Sydney           15d     24d     39d",
+    "          5+5d       -          5+4d       5d",
+    "   You    Lima     > Acapulco > Honolulu > Manila           10d     28d     38d",
+    "          3+4+5d     4d         5d         4+3d",
+    "   Bo     Rapa Nui > Sydney   > Manila   > Honolulu         19d     15d     34d",
+    "          -          5+5d       5d         -",
+    "   6 letters left in the barrel, for the next ship.",
+    " Voyage 7 is over. Cruz wins, with 43d.",
+    " n new voyage  q quit",
+  ]
+}
+
+test "n starts the next voyage, but only once this one is over" {
+  var game = Sitting.new()
+  _ = game.press("n")
+  expect game.app.seed == 7
+  _ = game.play_to_the_end()
+  expect game.press("n").contains("Week 1 of 12") and game.app.seed == 8
 }

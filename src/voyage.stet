@@ -6,11 +6,14 @@ import ./outlook { Outlook, TurnsTaken, barrel_limit, hand_limit, turn_count }
 import ./rules { Move }
 import ./wake { Wake }
 
+// Indexed by Captain.
+pub type Routes = [Route; captain_count]
+
 pub type Voyage {
   // Indexed by LetterId.
   letters: List<Letter>,
-  // These two are indexed by Captain.
-  routes: [Route; captain_count],
+  routes: Routes,
+  // Indexed by Captain.
   wakes: [Wake; captain_count] = [Wake {}, Wake {}, Wake {}, Wake {}],
   turns_taken: TurnsTaken = 0,
   rng: random.Rng,
@@ -97,6 +100,6 @@ fn refill_hand(edit letters: List<Letter>, writer: Captain, edit rng: random.Rng
 }
 
 // Returns every captain's route once the voyage is over, and none before.
-pub fn Voyage.revealed_routes(self) -> [Route; captain_count]? {
+pub fn Voyage.revealed_routes(self) -> Routes? {
   if @turns_taken == turn_count { @routes } else { none }
 }

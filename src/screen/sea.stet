@@ -3,6 +3,7 @@ import extra/tui { Frame, Run, Style }
 import ../chart { Port }
 import ../mail { Captain }
 import ../outlook { Outlook }
+import ../voyage { Routes }
 import ./ink
 
 const top = 1
@@ -63,6 +64,19 @@ pub fn draw(edit frame: Frame, seen: Outlook, away: [Captain]) {
     Run { text: "a", style: ink.faint_tint(:ada) },
     Run { text: " been to", style: ink.faint },
   ])
+}
+
+// Numbers each ship's calls, now that they're no secret.
+pub fn draw_revealed(edit frame: Frame, routes: Routes) {
+  draw_scenery(edit frame)
+  for port in Port.all {
+    marks = Captain.all.filter_map(captain => {
+      leg = try routes[Int(captain)].leg_to(port, from: 0)
+      Run { text: "{initial(captain)}{leg + 1}", style: ink.strong_tint(captain) }
+    })
+
+    draw_port(edit frame, port, false, marks)
+  }
 }
 
 fn draw_scenery(edit frame: Frame) {

@@ -1,0 +1,63 @@
+// The lower half of the board once the voyage is over: every route, and the postage.
+import extra/tui { Frame }
+import ../chart { Port, route_length }
+import ../mail { Captain }
+import ../outlook { Outlook }
+import ../postage
+import ../voyage { Routes }
+import ./ink
+
+const top = 12
+const route_column = 10
+const leg_width = 11
+const totals_column = 56
+
+pub fn draw(edit frame: Frame, seen: Outlook, routes: Routes) {
+  ink.heading(edit frame, 0, top, ink.board_columns, "Every route revealed")
+  frame.put(totals_column, top, "  wrote carried   total ", ink.strong)
+
+  leaders = postage.leaders(seen)
+  ranking = Captain.all.sorted_by(captain => -postage.earnings(seen, captain).total())
+  for place, captain in ranking {
+    row = top + 1 + 2 * place
+    style = ink.strong_tint(captain)
+    frame.put(1, row, "{if leaders.has(captain) { "*" } else { " " }} {captain.title}", style)
+    for leg in 0..route_length {
+      port = routes[Int(captain)].port(leg)
+      column = route_column + leg * leg_width
+      frame.put(column, row, port.title, ink.tint(captain))
+      if leg > 0 { frame.put(column - 2, row, ">", ink.faint) }
+      frame.put(column, row + 1, landed_at(seen, captain, port), ink.faint)
+    }
+
+    earned = postage.earnings(seen, captain)
+    for at, pence in [earned.as_writer, earned.as_carrier, earned.total()] {
+      frame.put(totals_column + 8 * at, row, "{pence}d".pad_start(7), style)
+    }
+  }
+
+  stranded = seen.letters_in(:barrel).size
+  frame.put(
+    3,
+    top + 9,
+    "{stranded.with_noun("letter", "letters")} left in the barrel, for the next ship.",
+    ink.faint,
+  )
+}
+
+// Lists the postage of each letter that the carrier delivered to this port.
+fn landed_at(seen: Outlook, carrier: Captain, port: Port) -> Text {
+  landed = seen.letters_in(:destination(carrier)).filter(((_, letter)) => letter.port == port)
+  if landed.is_empty() { return "-" }
+  "{landed.map(((_, letter)) => "{letter.kind.postage}").join("+")}d"
+}
+
+pub fn verdict(seen: Outlook) -> Text {
+  leaders = postage.leaders(seen)
+  pence = postage.earnings(seen, leaders[0]).total()
+  match leaders[..] {
+    [:you] => "You win, with {pence}d!"
+    [winner] => "{winner.title} wins, with {pence}d."
+    else => "It's a tie at {pence}d: {leaders.map(captain => captain.title).join(", ")}."
+  }
+}
