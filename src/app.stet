@@ -14,6 +14,7 @@ pub type App {
   pub readonly refusal: rules.Refusal? = none,
   // A letter that the player has chosen to drop, once they say which one to take back.
   pub readonly swapping_in: LetterId? = none,
+  pub shows_guesses: Bool = false,
 }
 
 pub fn App.new(seed: u64) -> App { App { seed, voyage: Voyage.new(seed) } }

@@ -4,6 +4,7 @@ import extra/tui { Frame, Run, Style }
 import ./app { App }
 import ./chart { route_length }
 import ./outlook { Outlook }
+import ./rules
 import ./screen/cards
 import ./screen/ink { board_columns, board_rows }
 import ./screen/panel
@@ -41,6 +42,7 @@ fn handle_voyage_keys(edit app: App) {
 
   if ui.is_pressed(:char('s')) { app.attempt(:sail) }
   if ui.is_pressed(:char('w')) { app.attempt(:wait) }
+  if ui.is_pressed(:char('l')) { app.shows_guesses = not app.shows_guesses }
   if ui.is_pressed(:escape) { app.cancel() }
 }
 
@@ -67,8 +69,13 @@ fn draw_centered(edit frame: Frame, app: App) {
 fn draw_board(edit frame: Frame, app: App) {
   seen = app.seen()
   draw_title(edit frame, seen)
-  panel.draw_captains(edit frame, seen)
-  panel.draw_log(edit frame, app.log)
+  if app.shows_guesses and seen.turn() is not none {
+    panel.draw_guesses(edit frame, seen)
+  } else {
+    panel.draw_captains(edit frame, seen)
+    panel.draw_log(edit frame, app.log)
+  }
+
   if app.revealed_routes() is some(routes) {
     sea.draw_revealed(edit frame, routes)
     reckoning.draw(edit frame, seen, routes)
@@ -118,19 +125,15 @@ fn key_hints(app: App) -> List<(Text, Text)> {
   if app.swapping_in is not none { return [("a b", "take back"), ("Esc", "cancel")] }
 
   seen = app.seen()
+  captain = seen.turn() else return [("n", "new voyage"), ("q", "quit")]
   var hints = List<(Text, Text)>()
-  if seen.turn() == :you {
+  if captain is :you {
     hints += [("1-5", "drop"), ("c-h", "take")]
-    if not seen.wake(:you).has_only_home_left() {
-      hints.push(("s", "sail to {seen.next_port().title}"))
-    }
-
+    if rules.refusal(seen, :sail) is none { hints.push(("s", "sail to {seen.next_port().title}")) }
     hints.push(("w", "wait"))
-  } else if seen.turn() is not none {
-    hints.push(("Space", "hurry"))
   } else {
-    hints.push(("n", "new voyage"))
+    hints.push(("Space", "hurry"))
   }
 
-  hints + [("q", "quit")]
+  hints + [("l", if app.shows_guesses { "logbook" } else { "lookout" }), ("q", "quit")]
 }

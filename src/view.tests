@@ -1,6 +1,5 @@
 // A Session runs the view with no terminal.
 import ./rival
-import ./rules { Move }
 
 type Sitting { app: App, session: ui.Session }
 
@@ -97,7 +96,7 @@ test "the board shows your route, and what each ship has been seen to do" {
 }
 
 // Returns the keys that make this move.
-fn keys_for(seen: Outlook, move: Move) -> Text {
+fn keys_for(seen: Outlook, move: rules.Move) -> Text {
   match move {
     :drop(id) | :pick_up(id) => key_for(seen, id)
     :swap(dropped, withdrawn) => key_for(seen, dropped) + key_for(seen, withdrawn)
@@ -149,4 +148,17 @@ test "n starts the next voyage, but only once this one is over" {
   expect game.app.seed == 7
   _ = game.play_to_the_end()
   expect game.press("n").contains("Week 1 of 12") and game.app.seed == 8
+}
+
+test "l swaps the logbook for the lookout's guesses" {
+  var game = Sitting.new()
+  screen = game.press("c l")
+  expect screen.contains("Monterey  100% ■■■  50% ■    40% ■")
+  expect not screen.contains("Logbook") and game.press("l").contains("Logbook")
+}
+
+test "the lookout doesn't hide the last moves of the voyage" {
+  var game = Sitting.new()
+  _ = game.press("l")
+  expect game.play_to_the_end().contains("Logbook")
 }

@@ -1,5 +1,7 @@
 // The panel beside the chart.
 import extra/tui { Frame }
+import ../chart { Port }
+import ../guess
 import ../logbook
 import ../mail { Captain }
 import ../outlook { Outlook, week_count }
@@ -34,5 +36,26 @@ pub fn draw_log(edit frame: Frame, log: [logbook.Entry]) {
   ink.heading(edit frame, left, 6, width, "Logbook")
   for at, entry in log.last_items(log_lines) {
     frame.put(left + 1, 7 + at, entry.text, ink.tint(entry.captain))
+  }
+}
+
+// Shows the guesses that the computer captains make, for a player who wants the help.
+pub fn draw_guesses(edit frame: Frame, seen: Outlook) {
+  ink.heading(edit frame, left, 1, width, "Week {seen.week()}")
+  for port in Port.all { frame.put(left + 1, 2 + Int(port), port.title, ink.plain) }
+  for at, captain in Captain.all.filter(captain => captain != seen.captain) {
+    column = left + 11 + 9 * at
+    frame.put(column, 1, " {captain.title} ", ink.strong_tint(captain))
+    for port in Port.all {
+      chance = guess.chance_bound_for(seen.wake(captain), port)
+      text = if chance == 0 {
+        "   -"
+      } else {
+        "{"{chance}%".pad_start(4)} {"■".repeat(chance / 33)}"
+      }
+
+      style = if chance > 50 { ink.strong_tint(captain) } else { ink.faint_tint(captain) }
+      frame.put(column, 2 + Int(port), text, style)
+    }
   }
 }
