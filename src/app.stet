@@ -6,6 +6,9 @@ import ./rival
 import ./rules { Move }
 import ./voyage { Routes, Voyage }
 
+// What has the keyboard. The voyage only moves on at the board.
+pub type Mode = rules | board | confirming_quit
+
 pub type App {
   pub readonly seed: u64,
   voyage: Voyage,
@@ -14,6 +17,7 @@ pub type App {
   pub readonly refusal: rules.Refusal? = none,
   // A letter that the player has chosen to drop, once they say which one to take back.
   pub readonly swapping_in: LetterId? = none,
+  pub mode: Mode = :rules,
   pub shows_guesses: Bool = false,
 }
 
@@ -23,7 +27,9 @@ pub fn App.seen(self) -> Outlook { @voyage.outlook(:you) }
 
 pub fn App.revealed_routes(self) -> Routes? { @voyage.revealed_routes() }
 
-pub fn App.start_next_voyage(edit self) { self = App.new(@seed +% 1) }
+pub fn App.start_next_voyage(edit self) {
+  self = App { ..App.new(@seed +% 1), mode: :board, shows_guesses: @shows_guesses }
+}
 
 // A ship that sails is away until its next turn.
 pub fn App.ships_away(self) -> List<Captain> {

@@ -1,6 +1,6 @@
 // What the screen shows, and what each key does.
 import extra/term_ui as ui
-import extra/tui { Frame, Run, Style }
+import extra/tui { Frame, Key, Run, Style }
 import ./app { App }
 import ./chart { route_length }
 import ./outlook { Outlook }
@@ -9,6 +9,7 @@ import ./screen/cards
 import ./screen/ink { board_columns, board_rows }
 import ./screen/panel
 import ./screen/reckoning
+import ./screen/rules_page
 import ./screen/sea
 
 // Long enough to follow each computer captain's move.
@@ -19,15 +20,39 @@ const keys_row = 23
 
 // This runs again after every key or timer, so the state changes only inside a handler.
 pub fn show(edit app: App) {
-  ui.canvas((edit frame) => draw_centered(edit frame, app))
-  if ui.is_pressed(:char('q')) { ui.quit() }
-  if app.revealed_routes() is not none {
-    if ui.is_pressed(:char('n')) { app.start_next_voyage() }
+  ui.with_size((columns, rows) => {
+    if columns < board_columns or rows < board_rows {
+      ui.text("Please enlarge the window to {board_columns} by {board_rows}, or press q to quit.")
+      if ui.is_pressed(:char('q')) { ui.quit() }
+    } else {
+      ui.canvas((edit frame) => draw_centered(edit frame, app))
+      handle_keys(edit app)
+    }
+  })
+}
+
+fn handle_keys(edit app: App) {
+  if app.mode is :confirming_quit {
+    if ui.is_pressed(:char('y')) { ui.quit() }
+    if ui.is_pressed(:char('n')) or ui.is_pressed(:escape) { app.mode = :board }
     return
   }
 
-  handle_voyage_keys(edit app)
-  if app.rival_to_move() is not none { pace_rivals(edit app) }
+  // q is next to keys that make moves, so it asks before it ends a voyage that's under way.
+  is_over = app.revealed_routes() is not none
+  if ui.is_pressed(:char('q')) {
+    if is_over or app.log.is_empty() { ui.quit() } else { app.mode = :confirming_quit }
+  }
+
+  if app.mode is :rules {
+    closing_keys: List<Key> = [:enter, :escape, :char(' '), :char('?')]
+    if closing_keys.any(key => ui.is_pressed(key)) { app.mode = :board }
+  } else if is_over {
+    if ui.is_pressed(:char('n')) { app.start_next_voyage() }
+  } else {
+    handle_voyage_keys(edit app)
+    if app.rival_to_move() is not none { pace_rivals(edit app) }
+  }
 }
 
 fn handle_voyage_keys(edit app: App) {
@@ -43,6 +68,7 @@ fn handle_voyage_keys(edit app: App) {
   if ui.is_pressed(:char('s')) { app.attempt(:sail) }
   if ui.is_pressed(:char('w')) { app.attempt(:wait) }
   if ui.is_pressed(:char('l')) { app.shows_guesses = not app.shows_guesses }
+  if ui.is_pressed(:char('?')) { app.mode = :rules }
   if ui.is_pressed(:escape) { app.cancel() }
 }
 
@@ -55,15 +81,10 @@ fn pace_rivals(edit app: App) {
 }
 
 fn draw_centered(edit frame: Frame, app: App) {
-  if frame.columns < board_columns or frame.rows < board_rows {
-    frame.put(0, 0, "Please enlarge the window", ink.strong)
-    frame.put(0, 1, "to {board_columns} by {board_rows}, or q to quit.", ink.strong)
-    return
-  }
-
   var board = Frame.new((board_columns, board_rows))
-  draw_board(edit board, app)
-  frame.put_frame((frame.columns - board_columns) / 2, (frame.rows - board_rows) / 2, board)
+  if app.mode is :rules { rules_page.draw(edit board) } else { draw_board(edit board, app) }
+  (left, top) = ((frame.columns - board_columns) / 2, (frame.rows - board_rows) / 2)
+  frame.put_frame(max(left, 0), max(top, 0), board)
 }
 
 fn draw_board(edit frame: Frame, app: App) {
@@ -99,6 +120,10 @@ fn draw_title(edit frame: Frame, seen: Outlook) {
 }
 
 fn prompt(app: App) -> Run {
+  if app.mode is :confirming_quit {
+    return Run { text: "Abandon this voyage?", style: ink.strong }
+  }
+
   if app.refusal is some(reason) {
     return Run { text: reason.message, style: Style { color: :red, bold: true } }
   }
@@ -122,6 +147,7 @@ fn prompt(app: App) -> Run {
 
 // Returns the keys that matter now, and what they do.
 fn key_hints(app: App) -> List<(Text, Text)> {
+  if app.mode is :confirming_quit { return [("y", "quit"), ("n", "keep playing")] }
   if app.swapping_in is not none { return [("a b", "take back"), ("Esc", "cancel")] }
 
   seen = app.seen()
@@ -135,5 +161,6 @@ fn key_hints(app: App) -> List<(Text, Text)> {
     hints.push(("Space", "hurry"))
   }
 
-  hints + [("l", if app.shows_guesses { "logbook" } else { "lookout" }), ("q", "quit")]
+  hints
+    + [("l", if app.shows_guesses { "logbook" } else { "lookout" }), ("?", "rules"), ("q", "quit")]
 }

@@ -9,7 +9,7 @@ const escape = "\x1b"
 // Lima and Monterey (yours), Lima and Panama, Panama and Monterey, and Manila twice.
 fn Sitting.new(seed: u64 = 7, size: (Int, Int) = (80, 24)) -> Sitting {
   var game = Sitting { app: App.new(seed), session: ui.Session.new(size) }
-  _ = game.screen()
+  _ = game.press("\r")
   game
 }
 
@@ -161,4 +161,31 @@ test "the lookout doesn't hide the last moves of the voyage" {
   var game = Sitting.new()
   _ = game.press("l")
   expect game.play_to_the_end().contains("Logbook")
+}
+
+test "the rules come first, and the voyage waits while they're open" {
+  var game = Sitting { app: App.new(7), session: ui.Session.new((80, 24)) }
+  expect game.press("w").contains("Press Enter to play.") and game.app.log.is_empty()
+  expect game.press("\rw?").contains("Press Enter to play.")
+  game.session.advance(1h)
+  expect game.press("?").contains("Ada is looking") and game.app.log.size == 1
+}
+
+test "q asks first, but only during a voyage" {
+  var game = Sitting.new()
+  expect game.press("w q").contains("Abandon this voyage?") and not game.session.has_quit()
+  expect game.press("sn").contains("Your turn.") and game.app.log.size == 4
+  _ = game.press("qy")
+  expect game.session.has_quit()
+
+  game = Sitting.new()
+  _ = game.play_to_the_end()
+  _ = game.press("q")
+  expect game.session.has_quit()
+}
+
+test "no move is made while the window is too small to show it" {
+  var game = Sitting.new()
+  game.session.resize((60, 20))
+  expect game.press("s").contains("enlarge") and game.app.log.is_empty()
 }
