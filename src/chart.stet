@@ -39,7 +39,11 @@ pub fn Route.port(self, leg: Leg) -> Port {
 }
 
 // Returns whether the route calls at `port` on the leg `from` or a later one.
-pub fn Route.is_bound_for(self, port: Port, from: Leg) -> Bool { @leg_to(port, from) is not none }
+pub fn Route.is_bound_for(self, port: Port, from: Leg) -> Bool {
+  claim result == any leg in from..route_length { @port(leg) == port }
+
+  @leg_to(port, from) is not none
+}
 
 // Returns the first leg, counting from the leg `from`, that ends at `port`.
 pub fn Route.leg_to(self, port: Port, from: Leg) -> Leg? {

@@ -18,6 +18,34 @@ pub type Voyage {
   turns_taken: TurnsTaken = 0,
   rng: random.Rng,
 }
+  // Nobody carries their own letter.
+  claim every letter in @letters {
+    if letter.place is :hold(carrier) | :destination(carrier) { carrier != letter.writer }
+  }
+  // No letter is stuck on a ship that's going elsewhere, or delivered by one that never goes there.
+  claim every letter in @letters {
+    match letter.place {
+      :hold(carrier) =>
+        @routes[Int(carrier)].is_bound_for(letter.port, from: @wakes[Int(carrier)].next_leg())
+      :destination(carrier) => @routes[Int(carrier)].is_bound_for(letter.port, from: 0)
+      :hand | :barrel => true
+    }
+  }
+  // The holds are empty at the end.
+  claim if @turns_taken == turn_count {
+    every letter in @letters { letter.place is not :hold(_) }
+  }
+
+// The ways that one move can take a letter from one place to another. A pickup on the very last
+// turn is delivered at once.
+spec fn can_go(from: Place, to: Place) -> Bool {
+  match from {
+    :hand => to is :hand | :barrel
+    :barrel => true
+    :hold(carrier) => to == from or to == :destination(carrier)
+    :destination(_) => to == from
+  }
+}
 
 // The barrel starts full, so that there's something to take, and to learn from, on the first turn.
 pub fn Voyage.new(seed: u64) -> Voyage {
@@ -53,6 +81,27 @@ fn as_seen_by(captain: Captain, letter: Letter) -> Letter? {
 
 // Fails with a Refusal if the rules don't allow the move.
 pub fn Voyage.play(edit self, captain: Captain, move: Move) {
+  claim fails == (rules.refusal((old self).outlook(captain), move) is not none)
+  claim if fails { identical(self, old self) }
+
+  // Captains move in turn, and each move brings the end closer.
+  claim if succeeds {
+    Int(captain) == old @turns_taken % captain_count and @turns_taken == old @turns_taken + 1
+  }
+
+  claim @routes == old @routes
+
+  // No letter is lost or rewritten, and a new one starts in the mover's hand.
+  claim @letters.size >= (old @letters).size
+  claim every id, was in old @letters {
+    @letters[id] == Letter { ..was, place: @letters[id].place }
+      and can_go(was.place, @letters[id].place)
+  }
+
+  claim every id in (old @letters).size..@letters.size {
+    @letters[id].writer == captain and @letters[id].place is :hand
+  }
+
   if rules.refusal(@outlook(captain), move) is some(reason) { fail reason }
 
   match move {
