@@ -28,7 +28,13 @@ pub type RouteNumber = Int where 0 <= it < route_count
 // Routes are numbered, so that it's easy to deal one and to consider them all.
 pub data Route { number: RouteNumber }
 
-pub fn all_routes() -> List<Route> { List.filled_by(route_count, number => Route { number }) }
+pub fn all_routes() -> List<Route> {
+  claim every route: Route { result.has(route) }
+
+  routes = List.filled_by(route_count, number => Route { number })
+  prove every route: Route { routes[route.number] == route }
+  routes
+}
 
 pub fn Route.port(self, leg: Leg) -> Port {
   (start, shape) = (@number % port_count, @number / port_count)

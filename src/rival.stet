@@ -21,7 +21,10 @@ const value_per_week_behind = 25
 
 const weeks_per_leg = 4
 
-pub fn choose(seen: Outlook) -> Move {
+// It uses no port, so what the captain sees is all that it has to go on.
+pub fn choose(seen: Outlook) -> Move uses nothing {
+  claim rules.refusal(seen, result) is none
+
   rules.allowed_moves(seen).max_by(move => value(seen, move))
     else panic("it isn't this captain's turn")
 }

@@ -4,7 +4,7 @@ import ./chart { Port, Route, port_count, route_count }
 import ./mail { Captain, Kind, Letter, Place, captain_count }
 import ./outlook { Outlook, TurnsTaken, barrel_limit, hand_limit, turn_count }
 import ./rules { Move }
-import ./wake { Wake }
+import ./wake { Wake, is_left_by }
 
 // Indexed by Captain.
 pub type Routes = [Route; captain_count]
@@ -31,6 +31,8 @@ pub type Voyage {
       :hand | :barrel => true
     }
   }
+  // The evidence never lies.
+  claim every ship in 0..captain_count { is_left_by(@wakes[ship], @routes[ship]) }
   // The holds are empty at the end.
   claim if @turns_taken == turn_count {
     every letter in @letters { letter.place is not :hold(_) }
@@ -75,6 +77,23 @@ pub fn Voyage.outlook(self, captain: Captain) -> Outlook {
   }
 }
 
+// Rivals' routes, the letters in their hands and the luck to come make no difference to what a
+// captain sees.
+pub proof fn secrets_stay_hidden(a: Voyage, b: Voyage, captain: Captain) {
+  require a.routes[Int(captain)] == b.routes[Int(captain)]
+  require a.wakes == b.wakes and a.turns_taken == b.turns_taken
+  require a.letters.size == b.letters.size
+  require every id, letter in a.letters {
+    letter == b.letters[id] or (is_secret(letter, captain) and is_secret(b.letters[id], captain))
+  }
+
+  claim a.outlook(captain) == b.outlook(captain)
+}
+
+spec fn is_secret(letter: Letter, from: Captain) -> Bool {
+  letter.place is :hand and letter.writer != from
+}
+
 fn as_seen_by(captain: Captain, letter: Letter) -> Letter? {
   if letter.place is :hand and letter.writer != captain { none } else { letter }
 }
@@ -90,6 +109,17 @@ pub fn Voyage.play(edit self, captain: Captain, move: Move) {
   }
 
   claim @routes == old @routes
+
+  // A wake records the ship's own pickups and sailings, and nothing else.
+  claim every ship in 0..captain_count {
+    (was, now) = ((old @wakes)[ship], @wakes[ship])
+    has_moved = succeeds and ship == Int(captain)
+    now.calls
+        == was.calls
+          + (if has_moved and move is :sail { [@routes[ship].port(was.next_leg())] } else { [] })
+      and now.pickups
+        == was.pickups + (if has_moved and move is :pick_up(id) { [@letters[id].port] } else { [] })
+  }
 
   // No letter is lost or rewritten, and a new one starts in the mover's hand.
   claim @letters.size >= (old @letters).size
