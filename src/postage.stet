@@ -8,7 +8,7 @@ pub data Earnings { as_writer: Int, as_carrier: Int }
 pub fn Earnings.total(self) -> Int { @as_writer + @as_carrier }
 
 // Returns what one letter has paid a captain.
-pub fn paid(letter: Letter, captain: Captain) -> Earnings {
+fn paid(letter: Letter, captain: Captain) -> Earnings {
   :destination(carrier) = letter.place else return Earnings { as_writer: 0, as_carrier: 0 }
   Earnings {
     as_writer: if letter.writer == captain { letter.kind.postage } else { 0 },
@@ -17,6 +17,23 @@ pub fn paid(letter: Letter, captain: Captain) -> Earnings {
 }
 
 pub fn earnings(seen: Outlook, captain: Captain) -> Earnings {
+  // Each delivered letter pays its writer once and its carrier once, and nothing else pays.
+  claim result.as_writer == seen.letters.sum(it => {
+    if it is some(letter) and letter.place is :destination(_) and letter.writer == captain {
+      letter.kind.postage
+    } else {
+      0
+    }
+  })
+
+  claim result.as_carrier == seen.letters.sum(it => {
+    if it is some(letter) and letter.place == :destination(captain) {
+      letter.kind.postage
+    } else {
+      0
+    }
+  })
+
   Earnings {
     as_writer: seen.letters.sum(it => if it is some(letter) {
       paid(letter, captain).as_writer

@@ -26,6 +26,9 @@ pub table Refusal | message: Str {
 
 // Returns why the captain can't make this move now, or none if it's allowed.
 pub fn refusal(seen: Outlook, move: Move) -> Refusal? {
+  // The captain whose turn it is always has a move, so a voyage can't get stuck.
+  claim if move is :wait and seen.turn() == seen.captain { result is none }
+
   turn = seen.turn() else return :voyage_over
   if turn != seen.captain { return :not_your_turn }
 

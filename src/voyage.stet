@@ -2,7 +2,7 @@
 import random
 import ./chart { Port, Route, port_count, route_count }
 import ./mail { Captain, Kind, Letter, Place, captain_count }
-import ./outlook { Outlook, TurnsTaken, barrel_limit, hand_limit, turn_count }
+import ./outlook { Outlook, TurnsTaken, barrel_limit, hand_limit, hold_limit, turn_count }
 import ./rules { Move }
 import ./wake { Wake, is_left_by }
 
@@ -33,10 +33,26 @@ pub type Voyage {
   }
   // The evidence never lies.
   claim every ship in 0..captain_count { is_left_by(@wakes[ship], @routes[ship]) }
+  // No hand, hold or share of the barrel is overfull, so the board has room for every letter.
+  claim every captain: Captain { has_room(@letters, captain) }
   // The holds are empty at the end.
   claim if @turns_taken == turn_count {
     every letter in @letters { letter.place is not :hold(_) }
   }
+
+spec fn has_room(letters: [Letter], captain: Captain) -> Bool {
+  count_written(letters, captain, :hand) <= hand_limit
+    and count_written(letters, captain, :barrel) <= barrel_limit
+    and count_held(letters, captain) <= hold_limit
+}
+
+spec fn count_written(letters: [Letter], writer: Captain, place: Place) -> Int {
+  letters.count(letter => letter.place == place and letter.writer == writer)
+}
+
+spec fn count_held(letters: [Letter], carrier: Captain) -> Int {
+  letters.count(letter => letter.place == :hold(carrier))
+}
 
 // The ways that one move can take a letter from one place to another. A pickup on the very last
 // turn is delivered at once.
@@ -68,6 +84,16 @@ fn write_letter(writer: Captain, place: Place, edit rng: random.Rng) -> Letter {
 }
 
 pub fn Voyage.outlook(self, captain: Captain) -> Outlook {
+  // A captain sees every letter as it is, except those in rivals' hands.
+  claim result.letters.size == @letters.size
+  claim every id, letter in @letters {
+    result.letters[id] == if is_secret(letter, captain) { none } else { some(letter) }
+  }
+
+  claim result.route == @routes[Int(captain)] and result.wakes == @wakes
+  claim result.barrel_count() == count_written(@letters, captain, :barrel)
+  claim result.hold_count(captain) == count_held(@letters, captain)
+
   Outlook {
     captain,
     route: @routes[Int(captain)],
@@ -121,6 +147,15 @@ pub fn Voyage.play(edit self, captain: Captain, move: Move) {
         == was.pickups + (if has_moved and move is :pick_up(id) { [@letters[id].port] } else { [] })
   }
 
+  // A letter is delivered when its ship sails to its port, or else when the voyage ends.
+  claim every id, was in old @letters {
+    if succeeds and was.place is :hold(carrier) {
+      has_arrived =
+        carrier == captain and move is :sail and @wakes[Int(captain)].calls.last() == was.port
+      (@letters[id].place == :destination(carrier)) == (has_arrived or @turns_taken == turn_count)
+    }
+  }
+
   // No letter is lost or rewritten, and a new one starts in the mover's hand.
   claim @letters.size >= (old @letters).size
   claim every id, was in old @letters {
@@ -159,6 +194,16 @@ pub fn Voyage.play(edit self, captain: Captain, move: Move) {
 }
 
 fn deliver(edit letters: List<Letter>, carrier: Captain, port: Port) {
+  claim every captain: Captain {
+    if has_room(old letters, captain) { has_room(letters, captain) }
+  }
+
+  claim letters.size == (old letters).size
+  claim every id, was in old letters {
+    has_arrived = was.place == :hold(carrier) and was.port == port
+    letters[id] == if has_arrived { Letter { ..was, place: :destination(carrier) } } else { was }
+  }
+
   for edit letter in letters {
     if letter.place == :hold(carrier) and letter.port == port {
       letter.place = :destination(carrier)
@@ -168,12 +213,36 @@ fn deliver(edit letters: List<Letter>, carrier: Captain, port: Port) {
 
 // When the voyage ends, each ship sails the rest of its route, which covers all that it holds.
 fn deliver_the_rest(edit letters: List<Letter>) {
+  claim every captain: Captain {
+    if has_room(old letters, captain) { has_room(letters, captain) }
+  }
+
+  claim letters.size == (old letters).size
+  claim every id, was in old letters {
+    letters[id]
+      == if was.place is :hold(carrier) {
+        Letter { ..was, place: :destination(carrier) }
+      } else {
+        was
+      }
+  }
+
   for edit letter in letters {
     if letter.place is :hold(carrier) { letter.place = :destination(carrier) }
   }
 }
 
 fn refill_hand(edit letters: List<Letter>, writer: Captain, edit rng: random.Rng) {
+  claim every captain: Captain {
+    if has_room(old letters, captain) { has_room(letters, captain) }
+  }
+
+  claim letters.size >= (old letters).size
+  claim every id, was in old letters { letters[id] == was }
+  claim every id in (old letters).size..letters.size {
+    letters[id].writer == writer and letters[id].place is :hand
+  }
+
   in_hand = letters.count(letter => letter.place is :hand and letter.writer == writer)
   for _ in in_hand..hand_limit { letters.push(write_letter(writer, :hand, edit rng)) }
 }
