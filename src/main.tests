@@ -36,3 +36,10 @@ test "it says so if there's no terminal" {
   Terminal.attached = false
   expect main() == 1 and Log.lines.any(line => line.contains("can't use the terminal"))
 }
+
+test "--seed deals the same voyage every time" with Env = FakeEnv { arguments: ["--seed", "7"] } {
+  run_as_written()
+  Stdin.after(1s, "\r")
+  Stdin.after(2s, "q")
+  expect main() == 0 and Stdout.out.contains("Lima > Acapulco > Honolulu > Manila")
+}

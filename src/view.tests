@@ -1,4 +1,6 @@
 // A Session runs the view with no terminal.
+import ./chart { Port }
+import ./mail { Place }
 import ./rival
 
 type Sitting { app: App, session: ui.Session }
@@ -188,4 +190,38 @@ test "no move is made while the window is too small to show it" {
   var game = Sitting.new()
   game.session.resize((60, 20))
   expect game.press("s").contains("enlarge") and game.app.log.is_empty()
+}
+
+test "whatever is pressed, the board shows each of your letters and all of the barrel" (
+  seed: u64,
+  choices: List<u8>,
+) {
+  var game = Sitting.new(seed)
+  for choice in choices.first_items(60) {
+    events = game.session.active_events()
+    game.session.send_event(events[choice % events.size])
+    game.session.advance(rival_pause)
+    screen = game.screen()
+    if game.session.has_quit() { break }
+
+    seen = game.app.seen()
+    expect screen.contains("revealed") == (seen.turn() is none)
+    if game.app.mode is :rules or seen.turn() is none { continue }
+
+    cards_drawn = screen.count("d│") + screen.count("d║")
+    expect cards_drawn
+      == [Place.hand, :barrel, :hold(:you)].sum(place => seen.letters_in(place).size)
+  }
+}
+
+test "the opening board gives nothing away about rivals' routes" (seed: u64) {
+  var game = Sitting.new(seed)
+  screen = game.press("l")
+  expect screen.count("40%") == 30
+
+  // Without the names of the ports and the anchored ships, the chart has no rival's initial.
+  var map =
+    screen.lines()[1..11].map(line => line.char_list()[..42].map(c => "{c}").join("")).join("")
+  for name in Port.all.map(port => port.title) + [`\A/~\B/~\C/`] { map = map.replace(name, "") }
+  expect not map.bytes.any(byte => byte.is_letter() and byte != 'Y')
 }

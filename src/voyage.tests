@@ -1,3 +1,5 @@
+import ./postage
+
 test "each captain starts with five letters in hand and two in the barrel" (seed: u64) {
   captain = each(Captain.all)
   seen = Voyage.new(seed).outlook(captain)
@@ -122,4 +124,29 @@ test "ships go home, and routes are revealed, only when the last week ends" {
   game.play_week(:wait)
   expect game.revealed_routes() == game.routes
   expect game.places()[..2] == [:destination(:you), :barrel]
+}
+
+// Every pickup ends in a delivery, so a purser who pays at each pickup should reach the same
+// totals.
+test "any voyage ends with the postage that a purser would have paid" (seed: u64, luck: u64) {
+  var game = Voyage.new(seed), rng = random.new(luck), purses = [0; 4]
+  for turn in 0..48 {
+    captain = Captain.all[turn % 4]
+    moves = rules.allowed_moves(game.outlook(captain))
+    move = rng.choice(moves) else panic("there's no move")
+    if move is :pick_up(id) {
+      letter = game.letters[id]
+      purses[Int(captain)] += letter.kind.postage
+      purses[Int(letter.writer)] += letter.kind.postage
+    }
+
+    expect game.revealed_routes() is none
+    game.play(captain, move)
+  }
+
+  expect game.revealed_routes() is not none
+  for viewer in Captain.all {
+    seen = game.outlook(viewer)
+    expect Captain.all.map(captain => postage.earnings(seen, captain).total()) == purses
+  }
 }

@@ -1,6 +1,6 @@
 // Types into the built program, PROGRAM, on a terminal of its own, and checks what it draws.
 //
-// Keep this to starting, a key or two and quitting. Test whole screens with a ui.Session.
+// It waits out one whole voyage. The tests in src/view.tests cover the other moves.
 import exec
 import net
 import settings
@@ -25,7 +25,6 @@ fn main() {
     input_permit: exec.any_input(),
   }
 
-  // To pass arguments, write "{program} ARG" in place of `program`.
   :started(child) = exec.start(program, options) else panic("it didn't start")
   terminal = Exec.stream(child, :input) else panic("it has no terminal")
   var screen = tui.Pane.new(80, 24, 0)
@@ -33,8 +32,10 @@ fn main() {
   terminal.add("\r".bytes)
   wait_for(terminal, edit screen, "Your turn")
   terminal.add("w".bytes)
-  wait_for(terminal, edit screen, "Cruz is looking")
-  terminal.add("qy".bytes)
+  wait_for(terminal, edit screen, "Week 2 of 12")
+  terminal.add(" w".repeat(11).bytes)
+  wait_for(terminal, edit screen, "Every route revealed")
+  terminal.add("q".bytes)
 
   // Read to the end, since it can't end while the terminal's buffer is full.
   while tasks.limit_waits(10s, () => terminal.next()) is not none {}
