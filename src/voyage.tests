@@ -15,13 +15,36 @@ test "a seed always deals the same voyage, and another seed deals another" {
   expect Voyage.new(1).routes != Voyage.new(2).routes
 }
 
+test "every port and every kind of letter is dealt about as often" {
+  letters = List.filled_by(500, seed => Voyage.new(u64(seed)).letters).flat_map(dealt => dealt)
+  expect Kind.all.all(kind => 3300 < letters.count(letter => letter.kind == kind) < 3700)
+  expect Port.all.all(port => 1270 < letters.count(letter => letter.port == port) < 1530)
+}
+
 fn note(writer: Captain, port: Port, place: Place) -> Letter {
   Letter { writer, port, kind: :note, place }
 }
 
 // Every ship is bound for Acapulco, Panama, Lima and Chiloe, in that order.
 fn voyage_with(letters: [Letter]) -> Voyage {
+  require is_reachable(letters)
+
   Voyage { letters, routes: [Route { number: 0 }; 4], rng: random.new(0) }
+}
+
+// A position that's set up by hand has to obey the rules too.
+fn is_reachable(letters: [Letter]) -> Bool {
+  is_carried_fairly = letters.all(letter => match letter.place {
+    :hold(carrier) | :destination(carrier) => carrier != letter.writer and Int(letter.port) < 4
+    :hand | :barrel => true
+  })
+
+  is_carried_fairly and Captain.all.all(captain => {
+    written = letters.filter(letter => letter.writer == captain)
+    written.count(letter => letter.place is :hand) <= 5
+      and written.count(letter => letter.place is :barrel) <= 2
+      and letters.count(letter => letter.place == :hold(captain)) <= 3
+  })
 }
 
 fn Voyage.places(self) -> List<Place> { @letters.map(letter => letter.place) }
