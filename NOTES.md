@@ -15,3 +15,14 @@ SPEC.md is a short brief, so these were decided here. The owner may want them ot
 5. The evidence never lies: nothing that a ship is seen to do rules out its real route.
 6. My screen gives away no rival's route or hand while the voyage lasts.
 7. Captains move in turn, and every voyage ends, with every route revealed and the postage totaled.
+
+## Other rules
+- The player moves first in every week, which is worth about a penny a voyage.
+- The barrel starts with two letters from each captain. Every port, postage and route is equally likely in the deal, so two ships may share a route.
+- Letters in the barrel and in holds are face up. One that's taken back into a hand is hidden again.
+- A letter that's still in a hand or the barrel at the end pays nothing and costs nothing.
+- Captains who tie for the most postage share the win.
+- A guess doesn't use the letters that a captain dropped or passed over.
+- `n` deals the voyage whose seed is one higher. The seed is shown when a voyage ends.
+- `q` asks first if a voyage is under way. Ctrl-C doesn't, and exits with 130. Nothing is saved.
+- The voyage is paused while the rules are open, or the window is too small.
