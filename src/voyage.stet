@@ -65,8 +65,24 @@ spec fn can_go(from: Place, to: Place) -> Bool {
   }
 }
 
+// Where a move puts the letter `id`, which is `letter`. `next_port` is the mover's.
+spec fn place_after(letter: Letter, id: Int, mover: Captain, move: Move, next_port: Port) -> Place {
+  match move {
+    :drop(dropped) | :swap(dropped, _) if id == dropped => :barrel
+    :swap(_, withdrawn) if id == withdrawn => :hand
+    :pick_up(taken) if id == taken => :hold(mover)
+    :sail if letter.place == :hold(mover) and letter.port == next_port => :destination(mover)
+    else => letter.place
+  }
+}
+
 // The barrel starts full, so that there's something to take, and to learn from, on the first turn.
 pub fn Voyage.new(seed: u64) -> Voyage {
+  // Nothing has been carried, paid or seen before the first move.
+  claim result.turns_taken == 0
+  claim every letter in result.letters { letter.place is :hand | :barrel }
+  claim every wake in result.wakes { wake.calls.is_empty() and wake.pickups.is_empty() }
+
   var rng = random.new(seed), letters = List<Letter>()
   var routes = [Route { number: 0 }; captain_count]
   for writer in Captain.all {
@@ -147,6 +163,32 @@ pub fn Voyage.play(edit self, captain: Captain, move: Move) {
         == was.pickups + (if has_moved and move is :pick_up(id) { [@letters[id].port] } else { [] })
   }
 
+  // A move moves the letters that it names, and leaves the others where they were, except that the
+  // last move also empties every hold.
+  claim every id, was in old @letters {
+    next_port = @routes[Int(captain)].port((old @wakes)[Int(captain)].next_leg())
+    place = place_after(was, id, captain, move, next_port)
+    if succeeds {
+      @letters[id].place
+        == if @turns_taken == turn_count and place is :hold(carrier) {
+          :destination(carrier)
+        } else {
+          place
+        }
+    }
+  }
+
+  // A letter leaves the barrel only if its writer takes it back, or a rival picks it up.
+  claim every id, was in old @letters {
+    if was.place is :barrel and @letters[id].place is not :barrel {
+      if was.writer == captain {
+        move is :swap(_, withdrawn) and withdrawn == id
+      } else {
+        move is :pick_up(taken) and taken == id
+      }
+    }
+  }
+
   // A letter is delivered when its ship sails to its port, or else when the voyage ends.
   claim every id, was in old @letters {
     if succeeds and was.place is :hold(carrier) {
@@ -165,6 +207,13 @@ pub fn Voyage.play(edit self, captain: Captain, move: Move) {
 
   claim every id in (old @letters).size..@letters.size {
     @letters[id].writer == captain and @letters[id].place is :hand
+  }
+
+  // Letters are only written in port, where they fill the hand.
+  claim if succeeds and move is :sail {
+    count_written(@letters, captain, :hand) == hand_limit
+  } else {
+    @letters.size == (old @letters).size
   }
 
   if rules.refusal(@outlook(captain), move) is some(reason) { fail reason }
@@ -188,6 +237,9 @@ pub fn Voyage.play(edit self, captain: Captain, move: Move) {
     }
     :wait => {}
   }
+
+  // Taking the moves one at a time keeps this proof quick.
+  prove every other: Captain { has_room(@letters, other) } by { cases move }
 
   @turns_taken += 1
   if @turns_taken == turn_count { deliver_the_rest(edit @letters) }
@@ -217,6 +269,10 @@ fn deliver_the_rest(edit letters: List<Letter>) {
     if has_room(old letters, captain) { has_room(letters, captain) }
   }
 
+  claim every writer: Captain {
+    count_written(letters, writer, :hand) == count_written(old letters, writer, :hand)
+  }
+
   claim letters.size == (old letters).size
   claim every id, was in old letters {
     letters[id]
@@ -237,6 +293,7 @@ fn refill_hand(edit letters: List<Letter>, writer: Captain, edit rng: random.Rng
     if has_room(old letters, captain) { has_room(letters, captain) }
   }
 
+  claim if has_room(old letters, writer) { count_written(letters, writer, :hand) == hand_limit }
   claim letters.size >= (old letters).size
   claim every id, was in old letters { letters[id] == was }
   claim every id in (old letters).size..letters.size {
@@ -244,7 +301,11 @@ fn refill_hand(edit letters: List<Letter>, writer: Captain, edit rng: random.Rng
   }
 
   in_hand = letters.count(letter => letter.place is :hand and letter.writer == writer)
-  for _ in in_hand..hand_limit { letters.push(write_letter(writer, :hand, edit rng)) }
+  for count in in_hand..hand_limit {
+    invariant count_written(letters, writer, :hand) == count
+
+    letters.push(write_letter(writer, :hand, edit rng))
+  }
 }
 
 // Returns every captain's route once the voyage is over, and none before.
