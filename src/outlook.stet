@@ -58,6 +58,11 @@ pub fn Outlook.hold_count(self, carrier: Captain) -> Size {
 
 // Returns the letters in a place, oldest first.
 pub fn Outlook.letters_in(self, place: Place) -> List<(LetterId, Letter)> {
+  claim every (id, letter) in result { @letter(id) == letter and letter.place == place }
+  claim every id, seen in @letters {
+    if seen is some(letter) and letter.place == place { result.has((id, letter)) }
+  }
+
   var found = List<(LetterId, Letter)>()
   for id, seen in @letters {
     if seen is some(letter) and letter.place == place { found.push((id, letter)) }
@@ -68,5 +73,11 @@ pub fn Outlook.letters_in(self, place: Place) -> List<(LetterId, Letter)> {
 
 // Returns the letters that `writer` has waiting in the barrel, oldest first.
 pub fn Outlook.left_by(self, writer: Captain) -> List<(LetterId, Letter)> {
+  claim every id, seen in @letters {
+    if seen is some(letter) and letter.place is :barrel and letter.writer == writer {
+      result.has((id, letter))
+    }
+  }
+
   @letters_in(:barrel).filter(((_, letter)) => letter.writer == writer)
 }

@@ -60,11 +60,25 @@ pub fn pickup_refusal(seen: Outlook, id: LetterId) -> Refusal? {
 }
 
 pub fn allowed_moves(seen: Outlook) -> List<Move> {
+  claim every move: Move { result.has(move) == (refusal(seen, move) is none) }
+
   var moves: List<Move> = [:wait, :sail]
-  for (id, _) in seen.letters_in(:barrel) { moves.push(:pick_up(id)) }
-  for (id, _) in seen.letters_in(:hand) {
+  (barrel, hand, left) =
+    (seen.letters_in(:barrel), seen.letters_in(:hand), seen.left_by(seen.captain))
+  for (id, _) in barrel { moves.push(:pick_up(id)) }
+  prove every (id, _) in barrel { moves.has(:pick_up(id)) }
+  for at, (id, _) in hand {
+    invariant every (dropped, _) in hand[..at] { moves.has(:drop(dropped)) }
+    invariant every (dropped, _) in hand[..at] {
+      every (withdrawn, _) in left { moves.has(:swap(dropped, withdrawn)) }
+    }
+
     moves.push(:drop(id))
-    for (withdrawn, _) in seen.left_by(seen.captain) { moves.push(:swap(id, withdrawn)) }
+    for (withdrawn, _) in left { moves.push(:swap(id, withdrawn)) }
+  }
+
+  prove every move: Move {
+    if refusal(seen, move) is none { moves.has(move) }
   }
 
   moves.filter(move => refusal(seen, move) is none)

@@ -1,6 +1,6 @@
 // The whole game, including its secrets. Other modules see it only through an Outlook.
 import random
-import ./chart { Port, Route, port_count, route_count }
+import ./chart { Port, Route, port_count, route_count, route_length }
 import ./mail { Captain, Kind, Letter, Place, captain_count }
 import ./outlook { Outlook, TurnsTaken, barrel_limit, hand_limit, hold_limit, turn_count }
 import ./rules { Move }
@@ -65,6 +65,29 @@ spec fn can_go(from: Place, to: Place) -> Bool {
   }
 }
 
+// The moves that README.md allows. This is said of the game itself, where rules.stet works from
+// what the mover sees.
+spec fn is_legal(game: Voyage, mover: Captain, move: Move) -> Bool {
+  (letters, leg) = (game.letters, game.wakes[Int(mover)].calls.size)
+  game.turns_taken < turn_count and game.turns_taken % captain_count == Int(mover) and match move {
+    :drop(id) =>
+      is_own(letters, id, mover, :hand) and count_written(letters, mover, :barrel) < barrel_limit
+    :swap(dropped, withdrawn) =>
+      is_own(letters, dropped, mover, :hand) and is_own(letters, withdrawn, mover, :barrel)
+    :pick_up(id) => id < letters.size
+      and letters[id].place is :barrel
+      and letters[id].writer != mover
+      and game.routes[Int(mover)].is_bound_for(letters[id].port, from: leg)
+      and count_held(letters, mover) < hold_limit
+    :sail => leg < route_length - 1
+    :wait => true
+  }
+}
+
+spec fn is_own(letters: [Letter], id: Int, writer: Captain, place: Place) -> Bool {
+  0 <= id < letters.size and letters[id].writer == writer and letters[id].place == place
+}
+
 // Where a move puts the letter `id`, which is `letter`. `next_port` is the mover's.
 spec fn place_after(letter: Letter, id: Int, mover: Captain, move: Move, next_port: Port) -> Place {
   match move {
@@ -106,6 +129,7 @@ pub fn Voyage.outlook(self, captain: Captain) -> Outlook {
     result.letters[id] == if is_secret(letter, captain) { none } else { some(letter) }
   }
 
+  claim result.captain == captain and result.turns_taken == @turns_taken
   claim result.route == @routes[Int(captain)] and result.wakes == @wakes
   claim result.barrel_count() == count_written(@letters, captain, :barrel)
   claim result.hold_count(captain) == count_held(@letters, captain)
@@ -142,6 +166,8 @@ fn as_seen_by(captain: Captain, letter: Letter) -> Letter? {
 
 // Fails with a Refusal if the rules don't allow the move.
 pub fn Voyage.play(edit self, captain: Captain, move: Move) {
+  // Every legal move is accepted, and no other.
+  claim succeeds == is_legal(old self, captain, move)
   claim fails == (rules.refusal((old self).outlook(captain), move) is not none)
   claim if fails { identical(self, old self) }
 
