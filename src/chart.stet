@@ -29,7 +29,9 @@ pub type RouteNumber = Int where 0 <= it < route_count
 pub data Route { number: RouteNumber }
 
 pub fn all_routes() -> List<Route> {
+  // Each is listed once, so that counting these weighs them all alike.
   claim every route: Route { result.has(route) }
+  claim result.size == route_count and every at, route in result { route.number == at }
 
   routes = List.filled_by(route_count, number => Route { number })
   prove every route: Route { routes[route.number] == route }

@@ -18,6 +18,7 @@ pub fn fits(route: Route, wake: Wake) -> Bool {
 
 pub fn possible_routes(wake: Wake) -> List<Route> {
   claim every route: Route { result.has(route) == is_left_by(wake, route) }
+  claim result == all_routes().filter(route => is_left_by(wake, route))
 
   all_routes().filter(route => fits(route, wake))
 }
@@ -28,6 +29,13 @@ pub fn chance_bound_for(wake: Wake, port: Port) -> Percent {
   // A port is ruled out exactly when no route that fits the evidence has it ahead.
   claim (result == 0) == every route: Route {
     if is_left_by(wake, route) { not route.is_bound_for(port, from: wake.next_leg()) }
+  }
+
+  // It's the share of the routes that fit the evidence that have the port ahead.
+  spec fitting = all_routes().filter(route => is_left_by(wake, route))
+  spec ahead = fitting.count(route => route.is_bound_for(port, from: wake.calls.size))
+  claim if fitting.size > 0 {
+    (result - 1) * fitting.size < 100 * ahead <= result * fitting.size
   }
 
   routes = possible_routes(wake)

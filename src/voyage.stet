@@ -1,6 +1,7 @@
 // The whole game, including its secrets. Other modules see it only through an Outlook.
 import random
-import ./chart { Port, Route, port_count, route_count, route_length }
+import ./chart { Leg, Port, Route, port_count, route_count, route_length }
+import ./guess
 import ./mail { Captain, Kind, Letter, Place, captain_count }
 import ./outlook { Outlook, TurnsTaken, barrel_limit, hand_limit, hold_limit, turn_count }
 import ./rules { Move }
@@ -154,6 +155,14 @@ pub proof fn secrets_stay_hidden(a: Voyage, b: Voyage, captain: Captain) {
   }
 
   claim a.outlook(captain) == b.outlook(captain)
+}
+
+// Nobody who watches a ship is ever told that it won't call at a port that's really ahead of it.
+pub proof fn guesses_never_mislead(game: Voyage, watcher: Captain, ship: Captain, leg: Leg) {
+  require leg >= game.wakes[Int(ship)].calls.size
+
+  claim guess.chance_bound_for(game.outlook(watcher).wake(ship), game.routes[Int(ship)].port(leg))
+    > 0
 }
 
 spec fn is_secret(letter: Letter, from: Captain) -> Bool {
