@@ -48,8 +48,30 @@ pub fn earnings(seen: Outlook, captain: Captain) -> Earnings {
   }
 }
 
+spec fn total_of(seen: Outlook, captain: Captain) -> Int {
+  earnings(seen, captain).as_writer + earnings(seen, captain).as_carrier
+}
+
+// Returns all the captains, from the most postage to the least.
+pub fn ranking(seen: Outlook) -> List<Captain> {
+  claim is_permutation(result, Captain.all)
+  claim every place in 1..result.size {
+    total_of(seen, result[place - 1]) >= total_of(seen, result[place])
+  }
+
+  Captain.all.sorted_by(captain => -earnings(seen, captain).total())
+}
+
 // Returns the captains with the most postage. There are several after a tie.
 pub fn leaders(seen: Outlook) -> List<Captain> {
+  claim every captain: Captain {
+    result.has(captain) == every other: Captain { total_of(seen, other) <= total_of(seen, captain) }
+  }
+
+  // Somebody always wins, and nobody is named twice.
+  claim not result.is_empty()
+  claim every captain: Captain { result.count_of(captain) <= 1 }
+
   Captain.all.filter(captain => {
     total = earnings(seen, captain).total()
     Captain.all.all(other => earnings(seen, other).total() <= total)

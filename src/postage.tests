@@ -24,3 +24,7 @@ test "captains who tie share the lead" {
   expect leaders(seeing([mail(:ada, :bill, :destination(:cruz))])) == [:ada, :cruz]
   expect leaders(seeing([])).size == 4
 }
+
+test "captains who tie are ranked in the order of their turns" {
+  expect ranking(seeing([mail(:cruz, :bill, :destination(:ada))])) == [:ada, :cruz, :you, :bo]
+}

@@ -4,6 +4,7 @@ import ./chart { Leg, Port, Route, port_count, route_count, route_length }
 import ./guess
 import ./mail { Captain, Kind, Letter, Place, captain_count }
 import ./outlook { Outlook, TurnsTaken, barrel_limit, hand_limit, hold_limit, turn_count }
+import ./postage
 import ./rules { Move }
 import ./wake { Wake, is_left_by }
 
@@ -163,6 +164,18 @@ pub proof fn guesses_never_mislead(game: Voyage, watcher: Captain, ship: Captain
 
   claim guess.chance_bound_for(game.outlook(watcher).wake(ship), game.routes[Int(ship)].port(leg))
     > 0
+}
+
+// Whoever adds it up, a captain's total is the postage on the delivered letters that they wrote or
+// carried.
+pub proof fn totals_are_true(game: Voyage, viewer: Captain, captain: Captain) {
+  claim postage.earnings(game.outlook(viewer), captain).total() == game.letters.sum(letter => {
+    if letter.place is :destination(carrier) and (carrier == captain or letter.writer == captain) {
+      letter.kind.postage
+    } else {
+      0
+    }
+  })
 }
 
 spec fn is_secret(letter: Letter, from: Captain) -> Bool {

@@ -1,5 +1,3 @@
-import ./postage
-
 test "each captain starts with five letters in hand and two in the barrel" (seed: u64) {
   captain = each(Captain.all)
   seen = Voyage.new(seed).outlook(captain)

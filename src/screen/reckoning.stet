@@ -17,8 +17,7 @@ pub fn draw(edit frame: Frame, seen: Outlook, routes: Routes) {
   frame.put(totals_column, top, "  wrote carried   total ", ink.strong)
 
   leaders = postage.leaders(seen)
-  ranking = Captain.all.sorted_by(captain => -postage.earnings(seen, captain).total())
-  for place, captain in ranking {
+  for place, captain in postage.ranking(seen) {
     row = top + 1 + 2 * place
     style = ink.strong_tint(captain)
     frame.put(1, row, "{if leaders.has(captain) { "*" } else { " " }} {captain.title}", style)
