@@ -5,7 +5,7 @@ import ./outlook { Outlook, barrel_limit, hold_limit }
 
 pub type Move =
   | drop(LetterId)
-  // Drops one letter, and takes another of the same writer's back from the barrel.
+  // Drops one letter, and makes room for it by taking another of the same writer's back.
   | swap(dropped: LetterId, withdrawn: LetterId)
   | pick_up(LetterId)
   | sail
@@ -18,6 +18,7 @@ pub table Refusal | message: Str {
   not_in_barrel   | "That letter isn't in the barrel."
   not_yours       | "You can only take back a letter that you wrote."
   barrel_full     | "You already have two letters in the barrel."
+  barrel_has_room | "You can only take a letter back to make room for another."
   own_letter      | "You can't carry your own letter."
   off_route       | "That port isn't ahead on your route."
   hold_full       | "Your hold is full."
@@ -46,6 +47,7 @@ fn withdrawal_refusal(seen: Outlook, id: LetterId) -> Refusal? {
   letter = seen.letter(id) else return :not_in_barrel
   if letter.place is not :barrel { return :not_in_barrel }
   if letter.writer != seen.captain { return :not_yours }
+  if seen.barrel_count() < barrel_limit { return :barrel_has_room }
   none
 }
 

@@ -1,6 +1,7 @@
 // A Session runs the view with no terminal.
+import random
 import ./chart { Port }
-import ./mail { Place }
+import ./mail { Captain, Place }
 import ./rival
 
 type Sitting { app: App, session: ui.Session }
@@ -142,6 +143,51 @@ test "the voyage ends with every route revealed and the postage totaled" {
     " Voyage 7 is over. Cruz wins, with 43d.",
     " n new voyage  q quit",
   ]
+}
+
+// Returns what a captain has earned as a writer and as a carrier, going by the logbook's pickups.
+// Every one of those has been delivered by the end.
+fn Sitting.purse(self, captain: Captain) -> (Int, Int) {
+  var wrote = 0, carried = 0
+  for entry in @app.log {
+    :pick_up(id) = entry.move else continue
+    letter = @app.seen().letter(id) else panic("a letter that's picked up is face up")
+    if letter.writer == captain { wrote += letter.kind.postage }
+    if entry.captain == captain { carried += letter.kind.postage }
+  }
+
+  (wrote, carried)
+}
+
+test "any moves can be typed, and end with the right ranking, totals and winners" (
+  seed: u64,
+  luck: u64,
+) {
+  var game = Sitting.new(seed), rng = random.new(luck)
+  for week in 0..12 {
+    seen = game.app.seen()
+    move = rng.choice(rules.allowed_moves(seen)) else panic("there's no move")
+    _ = game.press(keys_for(seen, move) + " ")
+    expect game.app.log[4 * week].move == move
+  }
+
+  lines = game.screen().lines().map(line => "{line}")
+  routes = game.app.revealed_routes() else panic("it isn't over")
+  totals = Captain.all.map(captain => game.purse(captain).0 + game.purse(captain).1)
+  best = totals.max() else 0
+  for place, captain in Captain.all.sorted_by(captain => -totals[Int(captain)]) {
+    (wrote, carried) = game.purse(captain)
+    is_winner = wrote + carried == best
+    ports = List.filled_by(4, leg => routes[Int(captain)].port(leg).title).join(" > ")
+    row = "{captain.title} {ports} {wrote}d {carried}d {wrote + carried}d"
+    expect lines[13 + 2 * place].words().list().join(" ") == if is_winner { "* {row}" } else { row }
+    expect lines[2 + Int(captain)].contains(
+      "{captain.title.pad_end(5)}{"{wrote + carried}d".pad_start(4)}"
+    )
+    expect lines[prompt_row].contains(captain.title) == is_winner
+  }
+
+  expect lines[prompt_row].contains(" {best}d")
 }
 
 test "n starts the next voyage, but only once this one is over" {

@@ -74,8 +74,9 @@ spec fn is_legal(game: Voyage, mover: Captain, move: Move) -> Bool {
   game.turns_taken < turn_count and game.turns_taken % captain_count == Int(mover) and match move {
     :drop(id) =>
       is_own(letters, id, mover, :hand) and count_written(letters, mover, :barrel) < barrel_limit
-    :swap(dropped, withdrawn) =>
-      is_own(letters, dropped, mover, :hand) and is_own(letters, withdrawn, mover, :barrel)
+    :swap(dropped, withdrawn) => is_own(letters, dropped, mover, :hand)
+      and is_own(letters, withdrawn, mover, :barrel)
+      and count_written(letters, mover, :barrel) == barrel_limit
     :pick_up(id) => id < letters.size
       and letters[id].place is :barrel
       and letters[id].writer != mover

@@ -89,6 +89,12 @@ test "a third letter can only be left by taking one of your own back" {
   expect game.places() == [:barrel, :hand, :barrel, :barrel]
 }
 
+test "no letter can be taken back while there's room for another" {
+  var game = voyage_with([note(:you, :lima, :barrel), note(:you, :sydney, :hand)])
+  expect game.play(:you, :swap(1, 0)) fails :barrel_has_room
+  expect rules.allowed_moves(game.outlook(:you)) == [:wait, :sail, :drop(1)]
+}
+
 test "nobody can drop a rival's letter" {
   var game = voyage_with([note(:ada, :lima, :hand)])
   expect game.play(:you, :drop(0)) fails :not_in_hand
