@@ -4,9 +4,10 @@
 // other.
 import ./chart { Port, route_length }
 import ./guess { Percent }
-import ./mail { Captain, Letter, LetterId }
+import ./mail { Captain, Letter, LetterId, captain_count }
 import ./outlook { Outlook, hand_limit, week_count }
 import ./rules { Move }
+import ./wake { Wake }
 
 // A rival who's bound the right way may still pass a letter over.
 const percent_collected = 90
@@ -21,15 +22,107 @@ const value_per_week_behind = 25
 
 const weeks_per_leg = 4
 
+// The chance that the guesses give of some ship other than `captain`'s calling at `port`.
+spec fn guessed_demand(wakes: [Wake; captain_count], captain: Captain, port: Port) -> Int {
+  misses = Captain.all.map(ship => {
+    if ship == captain { 100 } else { 100 - guess.chance_bound_for(wakes[Int(ship)], port) }
+  })
+
+  100 - misses[0] * misses[1] / 100 * misses[2] / 100 * misses[3] / 100
+}
+
+// How much the guesses favor leaving the letter `id`. Only the wakes are evidence.
+spec fn favor(seen: Outlook, id: LetterId) -> Int {
+  opaque
+  letter = seen.letter(id) else return 0
+  letter.kind.postage * guessed_demand(seen.wakes, seen.captain, letter.port) * percent_collected
+    / 100
+}
+
 // It uses no port, so what the captain sees is all that it has to go on.
 pub fn choose(seen: Outlook) -> Move uses nothing {
   claim rules.refusal(seen, result) is none
+  claim every move: Move {
+    if rules.refusal(seen, move) is none { value(seen, move) <= value(seen, result) }
+  }
 
-  rules.allowed_moves(seen).max_by(move => value(seen, move))
+  // It leaves the letter that its guesses favor most, and never one that no rival can want.
+  claim if result is :drop(dropped) | :swap(dropped, _) {
+    favor(seen, dropped) > 0 and every id in 0..seen.letters.size {
+      if seen.letter(id)?.place == :hand { favor(seen, id) <= favor(seen, dropped) }
+    }
+  }
+
+  // It takes back the one that they favor least, and only for a better one.
+  claim if result is :swap(dropped, withdrawn) {
+    favor(seen, withdrawn) < favor(seen, dropped) and every id in 0..seen.letters.size {
+      if seen.letter(id) is some(letter)
+          and letter.place is :barrel
+          and letter.writer == seen.captain {
+        favor(seen, withdrawn) <= favor(seen, id)
+      }
+    }
+  }
+
+  // It never waits when it could leave better mail.
+  claim if result is :wait {
+    every move: Move {
+      if rules.refusal(seen, move) is none {
+        match move {
+          :drop(id) => favor(seen, id) == 0
+          :swap(dropped, withdrawn) => favor(seen, dropped) <= favor(seen, withdrawn)
+          :pick_up(_) | :sail | :wait => true
+        }
+      }
+    }
+  }
+
+  // Waiting comes first in the list, so it wins a tie.
+  best = rules.allowed_moves(seen).max_by(move => value(seen, move))
     else panic("it isn't this captain's turn")
+  prove every move: Move {
+    if rules.refusal(seen, move) is none { value(seen, move) <= value(seen, best) }
+  }
+
+  prove if best is not :wait { value(seen, best) > value(seen, :wait) }
+  prove if best is :drop(_) {
+    every id in 0..seen.letters.size {
+      if seen.letter(id)?.place == :hand {
+        rules.refusal(seen, :drop(id)) is none and favor(seen, id) <= value(seen, best)
+      }
+    }
+  }
+
+  prove if best is :swap(_, withdrawn) {
+    every id in 0..seen.letters.size {
+      if seen.letter(id)?.place == :hand {
+        rules.refusal(seen, :swap(id, withdrawn)) is none
+          and favor(seen, id) - favor(seen, withdrawn) <= value(seen, best)
+      }
+    }
+  }
+
+  prove if best is :swap(dropped, _) {
+    every id in 0..seen.letters.size {
+      if seen.letter(id) is some(letter)
+          and letter.place is :barrel
+          and letter.writer == seen.captain {
+        rules.refusal(seen, :swap(dropped, id)) is none
+          and favor(seen, dropped) - favor(seen, id) <= value(seen, best)
+      }
+    }
+  }
+
+  best
 }
 
 fn value(seen: Outlook, move: Move) -> Int {
+  claim if move is :wait { result == 0 }
+  claim if move is :drop(id) { result == favor(seen, id) }
+  claim if move is :swap(dropped, withdrawn) {
+    result == favor(seen, dropped) - favor(seen, withdrawn)
+  }
+
   match move {
     :drop(id) => value_in_barrel(seen, known_letter(seen, id))
     :swap(dropped, withdrawn) => value_in_barrel(seen, known_letter(seen, dropped))
@@ -50,6 +143,8 @@ fn value_in_barrel(seen: Outlook, letter: Letter) -> Int {
 
 // Returns the chance that at least one other captain is bound for `port`.
 pub fn chance_wanted(seen: Outlook, port: Port) -> Percent {
+  claim result == guessed_demand(seen.wakes, seen.captain, port)
+
   var unwanted: Percent = 100
   for other in Captain.all {
     if other == seen.captain { continue }

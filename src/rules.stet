@@ -63,6 +63,7 @@ pub fn pickup_refusal(seen: Outlook, id: LetterId) -> Refusal? {
 
 pub fn allowed_moves(seen: Outlook) -> List<Move> {
   claim every move: Move { result.has(move) == (refusal(seen, move) is none) }
+  claim if not result.is_empty() { result[0] is :wait }
 
   var moves: List<Move> = [:wait, :sail]
   (barrel, hand, left) =

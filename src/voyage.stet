@@ -288,7 +288,7 @@ pub fn Voyage.play(edit self, captain: Captain, move: Move) {
   }
 
   // Taking the moves one at a time keeps this proof quick.
-  prove every other: Captain { has_room(@letters, other) } by { cases move }
+  prove every other: Captain { has_room(@letters, other) }
 
   @turns_taken += 1
   if @turns_taken == turn_count { deliver_the_rest(edit @letters) }
