@@ -41,6 +41,9 @@ spec fn favor(seen: Outlook, id: LetterId) -> Int {
 
 // It uses no port, so what the captain sees is all that it has to go on.
 pub fn choose(seen: Outlook) -> Move uses nothing {
+  require seen.turn() == seen.captain
+  claim never panics
+  claim terminates
   claim rules.refusal(seen, result) is none
   claim every move: Move {
     if rules.refusal(seen, move) is none { value(seen, move) <= value(seen, result) }
@@ -85,7 +88,19 @@ pub fn choose(seen: Outlook) -> Move uses nothing {
   }
 
   prove if best is not :wait { value(seen, best) > value(seen, :wait) }
-  prove if best is :drop(_) {
+  proof beats_other_letters(seen, best)
+  best
+}
+
+// The best drop or swap has been compared with the same move for each other letter, since that's
+// allowed too.
+proof fn beats_other_letters(seen: Outlook, best: Move) {
+  require rules.refusal(seen, best) is none
+  require every move: Move {
+    if rules.refusal(seen, move) is none { value(seen, move) <= value(seen, best) }
+  }
+
+  claim if best is :drop(_) {
     every id in 0..seen.letters.size {
       if seen.letter(id)?.place == :hand {
         rules.refusal(seen, :drop(id)) is none and favor(seen, id) <= value(seen, best)
@@ -93,7 +108,7 @@ pub fn choose(seen: Outlook) -> Move uses nothing {
     }
   }
 
-  prove if best is :swap(_, withdrawn) {
+  claim if best is :swap(_, withdrawn) {
     every id in 0..seen.letters.size {
       if seen.letter(id)?.place == :hand {
         rules.refusal(seen, :swap(id, withdrawn)) is none
@@ -102,7 +117,7 @@ pub fn choose(seen: Outlook) -> Move uses nothing {
     }
   }
 
-  prove if best is :swap(dropped, _) {
+  claim if best is :swap(dropped, _) {
     every id in 0..seen.letters.size {
       if seen.letter(id) is some(letter)
           and letter.place is :barrel
@@ -112,11 +127,11 @@ pub fn choose(seen: Outlook) -> Move uses nothing {
       }
     }
   }
-
-  best
 }
 
 fn value(seen: Outlook, move: Move) -> Int {
+  proved require rules.refusal(seen, move) is none
+  claim never panics
   claim if move is :wait { result == 0 }
   claim if move is :drop(id) { result == favor(seen, id) }
   claim if move is :swap(dropped, withdrawn) {
@@ -131,6 +146,24 @@ fn value(seen: Outlook, move: Move) -> Int {
     :sail => value_of_sailing(seen)
     :wait => 0
   }
+}
+
+// The letters that rivals have dropped, passed over or hold make no difference to the value of a
+// move, unless it picks that very letter up.
+pub proof fn other_mail_is_no_evidence(a: Outlook, b: Outlook, move: Move) {
+  require rules.refusal(a, move) is none and rules.refusal(b, move) is none
+  require a.captain == b.captain and a.route == b.route
+  require a.wakes == b.wakes and a.turns_taken == b.turns_taken
+  require a.letters_in(:hand) == b.letters_in(:hand)
+  require a.letters_in(:hold(a.captain)) == b.letters_in(:hold(a.captain))
+  require match move {
+    :drop(id) | :pick_up(id) => a.letter(id) == b.letter(id)
+    :swap(dropped, withdrawn) =>
+      a.letter(dropped) == b.letter(dropped) and a.letter(withdrawn) == b.letter(withdrawn)
+    :sail | :wait => true
+  }
+
+  claim value(a, move) == value(b, move)
 }
 
 fn known_letter(seen: Outlook, id: LetterId) -> Letter {

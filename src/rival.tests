@@ -55,6 +55,35 @@ test "a captain with a full hold and nothing to drop sails" {
   expect choose(ada_sees(cargo)) == :sail
 }
 
+// Redraws every letter that isn't the captain's to drop, take back, pick up or deliver.
+fn with_other_mail_redrawn(seen: Outlook, edit rng: random.Rng) -> Outlook {
+  useless_ports = Port.all.filter(port => not seen.is_bound_for(port))
+  var other = copy seen
+  for id, slot in seen.letters {
+    letter = slot else continue
+    is_own = letter.writer == seen.captain and letter.place is :hand | :barrel
+    is_cargo = letter.place == :hold(seen.captain)
+    if is_own or is_cargo or rules.pickup_refusal(seen, id) is none { continue }
+
+    port = rng.choice(useless_ports) else panic("a route has only four ports")
+    other.letters[id] = Letter { ..letter, port, kind: Kind.all[rng.below(Kind.all.size)] }
+  }
+
+  other
+}
+
+test "in any week, the mail that rivals left makes no difference unless it can be taken" (
+  seed: u64,
+  luck: u64,
+) {
+  var game = Voyage.new(seed), rng = random.new(luck)
+  while game.outlook(:you).turn() is some(captain) {
+    seen = game.outlook(captain)
+    expect choose(with_other_mail_redrawn(seen, edit rng)) == choose(seen)
+    game.play(captain, rng.choice(rules.allowed_moves(seen)) else panic("there's no move"))
+  }
+}
+
 // Returns your postage over many voyages against three computer captains.
 fn your_postage(strategy: fn(Outlook) -> Move) -> Int {
   var total = 0

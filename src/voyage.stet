@@ -287,7 +287,7 @@ pub fn Voyage.play(edit self, captain: Captain, move: Move) {
     :wait => {}
   }
 
-  // Taking the moves one at a time keeps this proof quick.
+  // Proving this before the holds are emptied keeps the proof quick.
   prove every other: Captain { has_room(@letters, other) }
 
   @turns_taken += 1
