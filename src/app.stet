@@ -39,6 +39,9 @@ pub fn App.ships_away(self) -> List<Captain> {
 }
 
 pub fn App.attempt(edit self, move: Move) {
+  claim identical(@voyage, after_move(old @voyage, :you, move))
+  claim @refusal == rules.refusal((old self).seen(), move)
+
   @cancel()
   @play(:you, move) catch reason { @refusal = reason }
 }
@@ -61,6 +64,15 @@ pub fn App.rival_to_move(self) -> Captain? {
 }
 
 pub fn App.move_rival(edit self) {
+  // The captain makes the move that it chooses from its own view.
+  claim if (old self).rival_to_move() is some(captain) {
+    move = rival.choose((old @voyage).outlook(captain))
+    identical(@voyage, after_move(old @voyage, captain, move))
+      and @log == old @log + [logbook.entry(captain, move, (old self).seen(), @seen())]
+  } else {
+    identical(self, old self)
+  }
+
   captain = @rival_to_move() else return
   @cancel()
   @play(captain, rival.choose(@voyage.outlook(captain))) catch _ {
@@ -72,4 +84,12 @@ fn App.play(edit self, captain: Captain, move: Move) {
   before = @seen()
   @voyage.play(captain, move)
   @log.push(logbook.entry(captain, move, before, @seen()))
+}
+
+// Returns the voyage after a move, which is the same one if that's refused. It's for claims, which
+// can't edit.
+fn after_move(voyage: Voyage, captain: Captain, move: Move) -> Voyage {
+  var next = copy voyage
+  next.play(captain, move) catch _ {}
+  next
 }
