@@ -20,12 +20,30 @@ pub type App {
   pub mode: Mode = :rules,
   pub shows_guesses: Bool = false,
 }
+  // A new entry in the logbook is made from the move and what the player saw, and nothing else.
+  claim every method except [start_next_voyage] {
+    @log == old @log
+      or (@log.last() is some(last)
+        and @log
+          == old @log + [
+            logbook.entry(
+              last.captain,
+              last.move,
+              (old @voyage).outlook(:you),
+              @voyage.outlook(:you),
+            ),
+          ])
+  }
 
 pub fn App.new(seed: u64) -> App { App { seed, voyage: Voyage.new(seed) } }
 
 pub fn App.seen(self) -> Outlook { @voyage.outlook(:you) }
 
-pub fn App.revealed_routes(self) -> Routes? { @voyage.revealed_routes() }
+pub fn App.revealed_routes(self) -> Routes? {
+  claim (result is none) == (@seen().turn() is not none)
+
+  @voyage.revealed_routes()
+}
 
 pub fn App.start_next_voyage(edit self) {
   self = App { ..App.new(@seed +% 1), mode: :board, shows_guesses: @shows_guesses }
@@ -41,6 +59,16 @@ pub fn App.ships_away(self) -> List<Captain> {
 pub fn App.attempt(edit self, move: Move) {
   claim identical(@voyage, after_move(old @voyage, :you, move))
   claim @refusal == rules.refusal((old self).seen(), move)
+  claim @log
+    == old @log
+      + if @refusal is none { [logbook.entry(:you, move, (old self).seen(), @seen())] } else { [] }
+  claim identical(self, App {
+    ..old self,
+    voyage: @voyage,
+    log: @log,
+    refusal: @refusal,
+    swapping_in: none,
+  })
 
   @cancel()
   @play(:you, move) catch reason { @refusal = reason }
@@ -69,6 +97,13 @@ pub fn App.move_rival(edit self) {
     move = rival.choose((old @voyage).outlook(captain))
     identical(@voyage, after_move(old @voyage, captain, move))
       and @log == old @log + [logbook.entry(captain, move, (old self).seen(), @seen())]
+      and identical(self, App {
+        ..old self,
+        voyage: @voyage,
+        log: @log,
+        refusal: none,
+        swapping_in: none,
+      })
   } else {
     identical(self, old self)
   }
@@ -92,4 +127,51 @@ fn after_move(voyage: Voyage, captain: Captain, move: Move) -> Voyage {
   var next = copy voyage
   next.play(captain, move) catch _ {}
   next
+}
+
+// Two games differ only in what's hidden from the player. That includes the seed, which decides the
+// deal. Any other field has to match, even one that's added later.
+pub spec fn look_alike(a: App, b: App) -> Bool {
+  a.seen() == b.seen() and identical(App { ..a, seed: b.seed, voyage: b.voyage }, b)
+}
+
+// What can happen to an App during a voyage.
+pub type Step =
+  | attempt(Move)
+  | choose_from_hand(LetterId)
+  | choose_from_barrel(LetterId)
+  | cancel
+  | move_rival
+
+// Two games that look alike go on doing so, for as long as the same moves are made in them, and
+// turn up the same letters and ports. This is only here to be proved.
+pub fn secrets_stay_hidden(edit a: App, edit b: App, step: Step) -> ProofOnly<Bool> {
+  claim result
+
+  spec were_alike = look_alike(a, b)
+  match step {
+    :attempt(move) => {
+      a.attempt(move)
+      b.attempt(move)
+    }
+    :choose_from_hand(id) => {
+      a.choose_from_hand(id)
+      b.choose_from_hand(id)
+    }
+    :choose_from_barrel(id) => {
+      a.choose_from_barrel(id)
+      b.choose_from_barrel(id)
+    }
+    :cancel => {
+      a.cancel()
+      b.cancel()
+    }
+    :move_rival => {
+      a.move_rival()
+      b.move_rival()
+    }
+  }
+
+  is_same_move = step is not :move_rival or a.log.last()?.move == b.log.last()?.move
+  proof_only(if were_alike and is_same_move and a.seen() == b.seen() { look_alike(a, b) })
 }

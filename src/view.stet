@@ -1,7 +1,7 @@
 // What the screen shows, and what each key does.
 import extra/term_ui as ui
 import extra/tui { Frame, Key, Run, Style }
-import ./app { App }
+import ./app { App, look_alike }
 import ./chart { route_length }
 import ./outlook { Outlook }
 import ./rules
@@ -85,6 +85,20 @@ fn draw_centered(edit frame: Frame, app: App) {
   if app.mode is :rules { rules_page.draw(edit board) } else { draw_board(edit board, app) }
   (left, top) = ((frame.columns - board_columns) / 2, (frame.rows - board_rows) / 2)
   frame.put_frame(max(left, 0), max(top, 0), board)
+}
+
+// While a voyage lasts, what's hidden from the player makes no difference to any cell of the
+// screen.
+pub proof fn screen_keeps_secrets(frame: Frame, a: App, b: App) {
+  require look_alike(a, b) and a.seen().turn() is not none
+
+  claim identical(drawn(frame, a), drawn(frame, b))
+}
+
+fn drawn(take frame: Frame, app: App) -> Frame {
+  var drawing = frame
+  draw_centered(edit drawing, app)
+  drawing
 }
 
 fn draw_board(edit frame: Frame, app: App) {

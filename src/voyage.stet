@@ -359,5 +359,8 @@ fn refill_hand(edit letters: List<Letter>, writer: Captain, edit rng: random.Rng
 
 // Returns every captain's route once the voyage is over, and none before.
 pub fn Voyage.revealed_routes(self) -> Routes? {
+  claim (result is none) == (@outlook(:you).turn() is not none)
+  claim if result is some(routes) { routes == @routes }
+
   if @turns_taken == turn_count { @routes } else { none }
 }
