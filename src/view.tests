@@ -1,5 +1,6 @@
 // A Session runs the view with no terminal.
 import random
+import ./app { disguise_choice, disguise_move, force_move, outlook_of }
 import ./chart { Port }
 import ./mail { Captain, Place }
 import ./rival
@@ -16,9 +17,11 @@ fn Sitting.new(seed: u64 = 7, size: (Int, Int) = (80, 24)) -> Sitting {
   game
 }
 
-fn Sitting.screen(edit self) -> Text {
-  @session.render((edit provider) => with ui.View = edit provider { show(edit @app) }).text()
+fn Sitting.frame(edit self) -> Frame {
+  @session.render((edit provider) => with ui.View = edit provider { show(edit @app) })
 }
+
+fn Sitting.screen(edit self) -> Text { @frame().text() }
 
 // Returns the text on the screen after these keys are typed.
 fn Sitting.press(edit self, keys: Str) -> Text {
@@ -270,4 +273,65 @@ test "the opening board gives nothing away about rivals' routes" (seed: u64) {
     screen.lines()[1..11].map(line => line.char_list()[..42].map(c => "{c}").join("")).join("")
   for name in Port.all.map(port => port.title) + [`\A/~\B/~\C/`] { map = map.replace(name, "") }
   expect not map.bytes.any(byte => byte.is_letter() and byte != 'Y')
+}
+
+// Two games that differ only in the seed, and in rivals' routes and hands.
+type Twins { real: Sitting, twin: Sitting }
+
+// Styles count too, and so do the keys that work and the length of a pause.
+fn Twins.expect_alike(edit self) {
+  (real, twin) = (@real.frame(), @twin.frame())
+  expect real.text() == twin.text()
+  expect real.runs() == twin.runs()
+  expect @real.session.active_events() == @twin.session.active_events()
+  expect @real.session.next_timeout() == @twin.session.next_timeout()
+}
+
+fn Twins.press(edit self, keys: Str) {
+  for key in keys.chars {
+    @real.session.send_keys("{key}")
+    @twin.session.send_keys("{key}")
+    @expect_alike()
+  }
+}
+
+// The twin's secrets are dealt again before every move, so this tries many pairs of voyages. Forced
+// moves reach what a computer captain seldom does, such as waiting.
+test "the whole screen is the same all through two voyages with different secrets" (
+  seed: u64,
+  luck: u64,
+) {
+  set_time_limit(120s)
+  var games = Twins { real: Sitting.new(seed), twin: Sitting.new(seed +% 1) }
+  var rng = random.new(luck), disguised_turns = 0
+
+  // The 48th move reveals the routes.
+  while games.real.app.log.size < 47 {
+    disguise_move(edit games.twin.app, games.real.app, :you, :wait, edit rng)
+    stray_keys = if games.real.app.log.is_empty() { "1al?" } else { "12345abcdefghswl?q" }
+    games.press("{Char(stray_keys[rng.below(stray_keys.size)])}{escape}")
+
+    mover = games.real.app.seen().turn() else panic("it isn't over")
+    seen = outlook_of(games.real.app, mover)
+    move = rng.choice(rules.allowed_moves(seen)) else panic("there's no move")
+    if mover is :you {
+      games.press(keys_for(seen, move))
+    } else if rng.below(2) == 0 {
+      disguise_move(edit games.twin.app, games.real.app, mover, move, edit rng)
+      force_move(edit games.real.app, mover, move)
+      force_move(edit games.twin.app, mover, move)
+    } else {
+      disguise_choice(edit games.twin.app, games.real.app, mover, edit rng)
+      games.real.session.advance(rival_pause)
+      games.twin.session.advance(rival_pause)
+    }
+
+    games.expect_alike()
+    if outlook_of(games.twin.app, mover) != outlook_of(games.real.app, mover) {
+      disguised_turns += 1
+    }
+  }
+
+  // Otherwise this could pass by comparing a voyage with itself.
+  expect disguised_turns >= 10
 }

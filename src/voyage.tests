@@ -177,3 +177,21 @@ test "any voyage ends with the postage that a purser would have paid" (seed: u64
     expect Captain.all.map(captain => postage.earnings(seen, captain).total()) == purses
   }
 }
+
+// Returns the voyage with rivals' routes and hands dealt again, in a way that you can't tell now,
+// or once it has become `later`. The luck to come is kept, so that you're dealt the same letters.
+pub fn disguised(game: Voyage, later: Voyage, edit rng: random.Rng) -> Voyage {
+  var routes = game.routes, letters = copy game.letters
+  for ship in 1..captain_count {
+    fitting = guess.possible_routes(later.wakes[ship])
+    routes[ship] = rng.choice(fitting) else panic("the real route fits")
+  }
+
+  for id, letter in game.letters {
+    if as_seen_by(:you, letter) is none and as_seen_by(:you, later.letters[id]) is none {
+      letters[id] = write_letter(letter.writer, :hand, edit rng)
+    }
+  }
+
+  Voyage { ..game, routes, letters }
+}
