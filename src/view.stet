@@ -22,8 +22,8 @@ const keys_row = 23
 pub fn show(edit app: App) {
   ui.with_size((columns, rows) => {
     if columns < board_columns or rows < board_rows {
-      ui.text("Please enlarge the window to {board_columns} by {board_rows}, or press q to quit.")
-      if ui.is_pressed(:char('q')) { ui.quit() }
+      ui.text(small_window_prompt(app))
+      handle_quit_keys(edit app)
     } else {
       ui.canvas((edit frame) => draw_centered(edit frame, app))
       handle_keys(edit app)
@@ -31,23 +31,31 @@ pub fn show(edit app: App) {
   })
 }
 
-fn handle_keys(edit app: App) {
+fn small_window_prompt(app: App) -> Text {
+  if app.mode is :confirming_quit { return "Abandon this voyage? Press y or n." }
+  "Please enlarge the window to {board_columns} by {board_rows}, or press q to quit."
+}
+
+// q is next to keys that make moves, so it asks before it ends a voyage that's under way.
+fn handle_quit_keys(edit app: App) {
   if app.mode is :confirming_quit {
     if ui.is_pressed(:char('y')) { ui.quit() }
     if ui.is_pressed(:char('n')) or ui.is_pressed(:escape) { app.mode = :board }
-    return
+  } else if ui.is_pressed(:char('q')) {
+    is_under_way = not app.log.is_empty() and app.revealed_routes() is none
+    if is_under_way { app.mode = :confirming_quit } else { ui.quit() }
   }
+}
 
-  // q is next to keys that make moves, so it asks before it ends a voyage that's under way.
-  is_over = app.revealed_routes() is not none
-  if ui.is_pressed(:char('q')) {
-    if is_over or app.log.is_empty() { ui.quit() } else { app.mode = :confirming_quit }
-  }
+fn handle_keys(edit app: App) {
+  was_asking = app.mode is :confirming_quit
+  handle_quit_keys(edit app)
+  if was_asking { return }
 
   if app.mode is :rules {
     closing_keys: List<Key> = [:enter, :escape, :char(' '), :char('?')]
     if closing_keys.any(key => ui.is_pressed(key)) { app.mode = :board }
-  } else if is_over {
+  } else if app.revealed_routes() is not none {
     if ui.is_pressed(:char('n')) { app.start_next_voyage() }
   } else {
     handle_voyage_keys(edit app)

@@ -241,6 +241,26 @@ test "no move is made while the window is too small to show it" {
   expect game.press("s").contains("enlarge") and game.app.log.is_empty()
 }
 
+test "rivals wait while the window is too small, or q is asking" {
+  var game = Sitting.new()
+  _ = game.press("w")
+  if each(true, false) { game.session.resize((60, 20)) } else { game.session.send_keys("q") }
+  _ = game.screen()
+  game.session.advance(1h)
+  _ = game.press(" ")
+  expect game.app.log.size == 1
+}
+
+test "q asks first even if the window is too small" {
+  var game = Sitting.new()
+  _ = game.press("w")
+  game.session.resize((60, 20))
+  expect game.press("q").contains("Abandon this voyage?") and not game.session.has_quit()
+  expect game.press("n").contains("enlarge") and not game.session.has_quit()
+  _ = game.press("qy")
+  expect game.session.has_quit()
+}
+
 test "whatever is pressed, the board shows each of your letters and all of the barrel" (
   seed: u64,
   choices: List<u8>,
