@@ -1,4 +1,6 @@
 // A voyage as the player takes part in it. This module knows nothing about the screen.
+part proofs/app
+
 import ./logbook
 import ./mail { Captain, LetterId, captain_count }
 import ./outlook { Outlook }
@@ -20,19 +22,18 @@ pub type App {
   pub mode: Mode = :rules,
   pub shows_guesses: Bool = false,
 }
-  // A new entry in the logbook is made from the move and what the player saw, and nothing else.
+  // The voyage changes only by a move, and each move gets one entry in the logbook. That's made
+  // from the move and what the player saw, and nothing else.
   claim every method except [start_next_voyage] {
-    @log == old @log
-      or (@log.last() is some(last)
-        and @log
-          == old @log + [
-            logbook.entry(
-              last.captain,
-              last.move,
-              (old @voyage).outlook(:you),
-              @voyage.outlook(:you),
-            ),
-          ])
+    (was, now) = ((old @voyage).outlook(:you), @voyage.outlook(:you))
+    if @log.size == (old @log).size {
+      @log == old @log and identical(@voyage, old @voyage)
+    } else {
+      @log.last() is some(last)
+        and @log == old @log + [logbook.entry(last.captain, last.move, was, now)]
+        and identical(@voyage, after_move(old @voyage, last.captain, last.move))
+        and now.turns_taken == was.turns_taken + 1
+    }
   }
 
 pub fn App.new(seed: u64) -> App { App { seed, voyage: Voyage.new(seed) } }
@@ -133,45 +134,4 @@ fn after_move(voyage: Voyage, captain: Captain, move: Move) -> Voyage {
 // deal. Any other field has to match, even one that's added later.
 pub spec fn look_alike(a: App, b: App) -> Bool {
   a.seen() == b.seen() and identical(App { ..a, seed: b.seed, voyage: b.voyage }, b)
-}
-
-// What can happen to an App during a voyage.
-pub type Step =
-  | attempt(Move)
-  | choose_from_hand(LetterId)
-  | choose_from_barrel(LetterId)
-  | cancel
-  | move_rival
-
-// Two games that look alike go on doing so, for as long as the same moves are made in them, and
-// turn up the same letters and ports. This is only here to be proved.
-pub fn secrets_stay_hidden(edit a: App, edit b: App, step: Step) -> ProofOnly<Bool> {
-  claim result
-
-  spec were_alike = look_alike(a, b)
-  match step {
-    :attempt(move) => {
-      a.attempt(move)
-      b.attempt(move)
-    }
-    :choose_from_hand(id) => {
-      a.choose_from_hand(id)
-      b.choose_from_hand(id)
-    }
-    :choose_from_barrel(id) => {
-      a.choose_from_barrel(id)
-      b.choose_from_barrel(id)
-    }
-    :cancel => {
-      a.cancel()
-      b.cancel()
-    }
-    :move_rival => {
-      a.move_rival()
-      b.move_rival()
-    }
-  }
-
-  is_same_move = step is not :move_rival or a.log.last()?.move == b.log.last()?.move
-  proof_only(if were_alike and is_same_move and a.seen() == b.seen() { look_alike(a, b) })
 }

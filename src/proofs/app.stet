@@ -1,0 +1,50 @@
+// Two games that look alike go on doing so, for as long as the same moves are made in them, and
+// turn up the same letters and ports. These functions are only here to be proved, and there's one
+// for each of App's methods that changes it during a voyage.
+part of app
+
+pub fn attempt_keeps_secrets(edit a: App, edit b: App, move: Move) -> ProofOnly<Bool> {
+  claim result
+
+  spec were_alike = look_alike(a, b)
+  a.attempt(move)
+  b.attempt(move)
+  proof_only(if were_alike and a.seen() == b.seen() { look_alike(a, b) })
+}
+
+pub fn choose_from_hand_keeps_secrets(edit a: App, edit b: App, id: LetterId) -> ProofOnly<Bool> {
+  claim result
+
+  spec were_alike = look_alike(a, b)
+  a.choose_from_hand(id)
+  b.choose_from_hand(id)
+  proof_only(if were_alike and a.seen() == b.seen() { look_alike(a, b) })
+}
+
+pub fn choose_from_barrel_keeps_secrets(edit a: App, edit b: App, id: LetterId) -> ProofOnly<Bool> {
+  claim result
+
+  spec were_alike = look_alike(a, b)
+  a.choose_from_barrel(id)
+  b.choose_from_barrel(id)
+  proof_only(if were_alike and a.seen() == b.seen() { look_alike(a, b) })
+}
+
+pub fn cancel_keeps_secrets(edit a: App, edit b: App) -> ProofOnly<Bool> {
+  claim result
+
+  spec were_alike = look_alike(a, b)
+  a.cancel()
+  b.cancel()
+  proof_only(if were_alike { look_alike(a, b) })
+}
+
+pub fn move_rival_keeps_secrets(edit a: App, edit b: App) -> ProofOnly<Bool> {
+  claim result
+
+  spec were_alike = look_alike(a, b)
+  a.move_rival()
+  b.move_rival()
+  is_same_move = a.log.last()?.move == b.log.last()?.move
+  proof_only(if were_alike and is_same_move and a.seen() == b.seen() { look_alike(a, b) })
+}
