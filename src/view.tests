@@ -2,6 +2,7 @@
 import random
 import ./app { disguise_choice, disguise_move, force_move, outlook_of }
 import ./chart { Port }
+import ./guess
 import ./mail { Captain, Place }
 import ./rival
 
@@ -206,6 +207,22 @@ test "l swaps the logbook for the lookout's guesses" {
   screen = game.press("c l")
   expect screen.contains("Monterey  100% ■■■  50% ■    40% ■")
   expect not screen.contains("Logbook") and game.press("l").contains("Logbook")
+}
+
+test "the lookout gives each rival's own odds, every week" {
+  var game = Sitting.new(each(1, 2, 3))
+  _ = game.press("l")
+  for _ in 0..12 {
+    (screen, seen) = (game.screen(), game.app.seen())
+    for port in Port.all {
+      odds = Captain.all[1..].map(ship => guess.chance_bound_for(seen.wake(ship), port))
+      expected = odds.map(chance => if chance == 0 { "-" } else { "{chance}%" }).join(" ")
+      shown = screen.lines()[2 + Int(port)].replace("■", "").words().list().join(" ")
+      expect shown.ends_with("{port.title} {expected}")
+    }
+
+    _ = game.press(keys_for(seen, rival.choose(seen)) + " ")
+  }
 }
 
 test "the lookout doesn't hide the last moves of the voyage" {

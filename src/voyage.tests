@@ -19,6 +19,19 @@ test "every port and every kind of letter is dealt about as often" {
   expect Port.all.all(port => 1270 < letters.count(letter => letter.port == port) < 1530)
 }
 
+test "every route is dealt to every captain about as often, whatever the others have" {
+  deals = List.filled_by(16_000, seed => Voyage.new(u64(seed)).routes)
+  for ship in 0..4 {
+    for number in 0..160 {
+      expect 55 < deals.count(routes => routes[ship].number == number) < 145
+    }
+
+    for other in 0..ship {
+      expect 55 < deals.count(routes => routes[ship] == routes[other]) < 145
+    }
+  }
+}
+
 fn note(writer: Captain, port: Port, place: Place) -> Letter {
   Letter { writer, port, kind: :note, place }
 }
