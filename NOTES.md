@@ -6,9 +6,10 @@ SPEC.md is a short brief, so these were decided here. The owner may want them ot
 - **Is there one barrel, or one on every island?** There's one. A ship sails from it to the next port on its route, and is back for its next turn.
 - **May a captain bluff, by taking mail for a port that isn't on the route?** No. Every pickup is then honest evidence, and no letter can be taken just to spoil it.
 - **Are "a few letters" all that a captain ever gets?** No. The crew writes more at each port, and a letter exists from the moment that it's written, so there's no draw pile or discard pile.
+- **Should the next voyage's seed be a secret?** It isn't. The seed is shown at the end and `n` deals the next one, so a player who wants to cheat could look that deal up with `--seed`.
 
 ## Rules that must always hold
-1. Every letter is in exactly one hand, barrel, hold or destination. None is lost, copied or rewritten.
+1. Every letter is in exactly one hand, barrel, hold or destination. None is lost, copied or rewritten, and none moves unless it's dropped, taken back, picked up or delivered.
 2. Nobody carries their own letter.
 3. A delivery pays its postage to both the writer and the carrier, once, and nothing else pays.
 4. Computer captains don't peek. They guess routes only from the pickups and sailings that everyone saw, and choose what to leave by those guesses.
@@ -25,4 +26,4 @@ SPEC.md is a short brief, so these were decided here. The owner may want them ot
 - A guess doesn't use the letters that a captain dropped or passed over.
 - `n` deals the voyage whose seed is one higher. The seed is shown when a voyage ends.
 - `q` asks first if a voyage is under way. Ctrl-C doesn't, and exits with 130. Nothing is saved.
-- The voyage is paused while the rules are open, or the window is too small.
+- The voyage is paused while the rules are open, `q` is asking, or the window is too small.

@@ -54,13 +54,36 @@ Your fourth port is home, and you only go there after the last week, when every 
 `l` shows the lookout's odds, which are the guesses that the computer captains make. Space hurries their turns, `?` shows the rules, `q` quits, and `n` starts another voyage once this one is over.
 
 ## What's proved
+**Letters and moves**
 - Every letter is in exactly one hand, barrel, hold or destination. No move loses or rewrites one, and a delivery is final.
-- Nobody carries their own letter, and no hand, hold or share of the barrel goes over its limit.
-- A letter in a hold is for a port that's ahead of that ship. It's delivered when the ship sails there or the voyage ends, and no sooner.
-- What a captain earns as a writer and as a carrier is exactly the postage on the letters that were delivered.
-- What a captain knows doesn't depend on rivals' routes, the letters in their hands or the luck to come. A computer captain chooses from that alone, and any move that it chooses is allowed.
-- The evidence about a ship is exactly its pickups and sailings. A guess considers just the routes that fit them, and the real route always does.
-- Captains move in turn, the one whose turn it is always has a move, and a refused move changes nothing.
+- A move moves just the letters that it names. Sailing delivers just that ship's mail for its next port, the last move of the voyage delivers what's left in the holds, and nothing else delivers. New letters are only written in port, where they fill the hand.
+- Nobody carries their own letter, and no hand, hold or share of the barrel goes over its limit. A letter in a hold is for a port that's ahead of that ship.
+- Every legal move is accepted, and no other. A refused move changes nothing.
+- Captains move in turn, the one whose turn it is always has a move, and each move brings the end one turn closer. A voyage changes only by moves, and each gets one entry in the logbook.
+
+**Postage**
+- A captain's total is exactly the postage on the delivered letters that they wrote or carried. Nothing starts out delivered.
+- The ranking has each captain once, in order of their totals, and the winners are exactly those with the most.
+
+**Guesses and computer captains**
+- The evidence about a ship is exactly its pickups and sailings. A guess is the share of the routes that fit them which have the port ahead, rounded up. It's never 0 for a port that's really ahead.
+- What a captain knows doesn't depend on rivals' routes, the letters in their hands or the luck to come. A computer captain is handed its own view, and the move that it chooses from that is the one that's played.
+- On its turn, it always finds an allowed move, and none that it values more. The letters that rivals have left or hold don't affect a move's value, unless the move picks that very letter up.
+- It leaves the letter that its guesses and the postage favor most, and never one that its guesses say no rival can want. It takes back the one that they favor least, and doesn't wait when it could leave better mail.
+
+**Secrets**
+- The real routes are revealed when the voyage ends, and no sooner.
+- Until then, two games that differ only in what's hidden from you draw the same screen, cell for cell. That covers the seed, and rivals' routes and hands.
+- Such games stay alike, logbook and refusals included, for as long as the same moves are made in both and turn up the same letters and ports.
+
+## Where the proofs stop
+- They take the limits, the twelve weeks, the postage rates and the ports of each route from the same definitions as the game does. Tests check those against this page.
+- They stop short of the keyboard and the timers, and they don't say that the screen is right, only that it keeps secrets.
+- They're about calls that return. Choosing a computer captain's move is proved not to crash. Elsewhere, indexes and assumptions such as "everyone sees a dropped letter" are checked as the game runs.
 
 ## What's only tested
-The deal and the shape of the routes; that legal drops, pickups and sailings are accepted and that a drop or a pickup moves the chosen letter; the percentages in a guess; that computer captains leave mail to suit their guesses, and earn more by it; adding up the totals and naming the winner; and the whole interface. That includes handing each computer captain its own view, and keeping rivals' routes off the screen until the end.
+- That the deal is even, and the shape of all 160 routes.
+- That 100% means certain.
+- How computer captains weigh pickups and sailings against drops, that rivals' other mail doesn't break their ties, and that they earn more by watching.
+- That keys, pauses and the letters that you're dealt in port give no secret away. Two voyages with different secrets are played side by side, and their whole screens are compared after every key and move.
+- The rest of the interface: that each legal move can be typed, that rivals take their turns, the logbook's words, the odds, totals and winners as they're shown, quitting, and starting the next voyage.
