@@ -55,6 +55,26 @@ test "a captain with a full hold and nothing to drop sails" {
   expect choose(ada_sees(cargo)) == :sail
 }
 
+test "on the last move, a captain takes sure postage, and leaves no mail for nobody" {
+  hand = mail(:cruz, :diary, :sydney, :hand)
+  seen = Outlook { ..ada_sees([hand]), captain: :cruz, turns_taken: 47 }
+  expect choose(Outlook { ..seen, letters: [hand, mail(:bo, :note, :lima, :barrel)] })
+    == :pick_up(1)
+  expect choose(seen) == :wait
+}
+
+// You want Lima, but you've made your last move. Bo and Cruz are both bound for Sydney or Manila.
+test "in the last week, a captain leaves mail only for those who have yet to move" {
+  homeward = Wake { calls: [:chiloe, :rapa_nui, :tahiti] }
+  seen = Outlook {
+    ..ada_sees([mail(:ada, :diary, :lima, :hand), mail(:ada, :note, :sydney, :hand)]),
+    wakes: [Wake { calls: [:acapulco], pickups: [:lima] }, Wake {}, homeward, homeward],
+  }
+
+  expect choose(Outlook { ..seen, turns_taken: 41 }) == :drop(0)
+  expect choose(Outlook { ..seen, turns_taken: 45 }) == :drop(1)
+}
+
 // Redraws every letter that isn't the captain's to drop, take back, pick up or deliver.
 fn with_other_mail_redrawn(seen: Outlook, edit rng: random.Rng) -> Outlook {
   useless_ports = Port.all.filter(port => not seen.is_bound_for(port))
