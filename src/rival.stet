@@ -5,7 +5,7 @@
 import ./chart { Port, route_length }
 import ./guess { Percent }
 import ./mail { Captain, Letter, LetterId, captain_count }
-import ./outlook { Outlook, hand_limit, week_count }
+import ./outlook { Outlook, hand_limit, turn_count, week_count }
 import ./rules { Move }
 import ./wake { Wake }
 
@@ -39,6 +39,14 @@ spec fn favor(seen: Outlook, id: LetterId) -> Int {
     / 100
 }
 
+// One of the turns still to come is that of a rival who may be bound for `port`.
+spec fn may_be_collected(seen: Outlook, port: Port) -> Bool {
+  any turn in seen.turns_taken + 1..turn_count {
+    ship = turn % captain_count
+    ship != Int(seen.captain) and guess.chance_bound_for(seen.wakes[ship], port) > 0
+  }
+}
+
 // It uses no port, so what the captain sees is all that it has to go on.
 pub fn choose(seen: Outlook) -> Move uses nothing {
   require seen.turn() == seen.captain
@@ -47,6 +55,11 @@ pub fn choose(seen: Outlook) -> Move uses nothing {
   claim rules.refusal(seen, result) is none
   claim every move: Move {
     if rules.refusal(seen, move) is none { value(seen, move) <= value(seen, result) }
+  }
+
+  // It never spends a turn on leaving mail that no rival will come for.
+  claim if result is :drop(id) | :swap(id, _) {
+    seen.letter(id) is some(letter) and may_be_collected(seen, letter.port)
   }
 
   // It leaves the letter that its guesses favor most, and never one that no rival can want.
