@@ -69,7 +69,7 @@ Your fourth port is home, and you only go there after the last week, when every 
 - The evidence about a ship is exactly its pickups and sailings. A guess is the share of the routes that fit them which have the port ahead, rounded up. It's never 0 for a port that's really ahead.
 - What a captain knows doesn't depend on rivals' routes, the letters in their hands or the luck to come. A computer captain is handed its own view, and the move that it chooses from that is the one that's played.
 - On its turn, it always finds an allowed move, and none that it values more. The letters that rivals have left or hold don't affect a move's value, unless the move picks that very letter up.
-- It leaves the letter that its guesses and the postage favor most, and never one that its guesses say no rival can want. It takes back the one that they favor least, and doesn't wait when it could leave better mail.
+- When it leaves a letter, that's the one that its guesses and the postage favor most, and for a port that some rival with a turn left may be bound for. It takes back the one that they favor least, and doesn't wait when it could leave better mail.
 
 **Secrets**
 - The real routes are revealed when the voyage ends, and no sooner.

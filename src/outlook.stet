@@ -30,6 +30,11 @@ pub fn Outlook.turn(self) -> Captain? {
   if @turns_taken < turn_count { Captain.all[@turns_taken % captain_count] } else { none }
 }
 
+// Counts the turn that's about to be taken.
+pub fn Outlook.has_turn_left(self, captain: Captain) -> Bool {
+  @turns_taken <= turn_count - captain_count + Int(captain)
+}
+
 // Counts from 1, and stays at the last week once the voyage is over.
 pub fn Outlook.week(self) -> Int { min(@turns_taken / captain_count + 1, week_count) }
 

@@ -7,7 +7,6 @@ import ./guess { Percent }
 import ./mail { Captain, Letter, LetterId, captain_count }
 import ./outlook { Outlook, hand_limit, turn_count, week_count }
 import ./rules { Move }
-import ./wake { Wake }
 
 // A rival who's bound the right way may still pass a letter over.
 const percent_collected = 90
@@ -22,10 +21,15 @@ const value_per_week_behind = 25
 
 const weeks_per_leg = 4
 
-// The chance that the guesses give of some ship other than `captain`'s calling at `port`.
-spec fn guessed_demand(wakes: [Wake; captain_count], captain: Captain, port: Port) -> Int {
+// The chance that the guesses give of some rival with a turn left calling at `port`.
+spec fn guessed_demand(seen: Outlook, port: Port) -> Int {
   misses = Captain.all.map(ship => {
-    if ship == captain { 100 } else { 100 - guess.chance_bound_for(wakes[Int(ship)], port) }
+    last_turn = turn_count - captain_count + Int(ship)
+    if ship == seen.captain or last_turn < seen.turns_taken {
+      100
+    } else {
+      100 - guess.chance_bound_for(seen.wakes[Int(ship)], port)
+    }
   })
 
   100 - misses[0] * misses[1] / 100 * misses[2] / 100 * misses[3] / 100
@@ -35,8 +39,7 @@ spec fn guessed_demand(wakes: [Wake; captain_count], captain: Captain, port: Por
 spec fn favor(seen: Outlook, id: LetterId) -> Int {
   opaque
   letter = seen.letter(id) else return 0
-  letter.kind.postage * guessed_demand(seen.wakes, seen.captain, letter.port) * percent_collected
-    / 100
+  letter.kind.postage * guessed_demand(seen, letter.port) * percent_collected / 100
 }
 
 // One of the turns still to come is that of a rival who may be bound for `port`.
@@ -102,7 +105,30 @@ pub fn choose(seen: Outlook) -> Move uses nothing {
 
   prove if best is not :wait { value(seen, best) > value(seen, :wait) }
   proof beats_other_letters(seen, best)
+  if best is :drop(id) | :swap(id, _) {
+    proof favored_mail_may_be_collected(seen, id)
+  }
+
   best
+}
+
+proof fn favored_mail_may_be_collected(seen: Outlook, id: LetterId) {
+  require seen.turn() == seen.captain and favor(seen, id) > 0
+  claim seen.letter(id) is some(letter) and may_be_collected(seen, letter.port)
+
+  unfold favor(seen, id)
+  letter = seen.letter(id) else return
+  prove guessed_demand(seen, letter.port) > 0
+  prove every ship in 0..captain_count {
+    last_turn = turn_count - captain_count + ship
+    if ship != Int(seen.captain)
+        and last_turn >= seen.turns_taken
+        and guess.chance_bound_for(seen.wakes[ship], letter.port) > 0 {
+      last_turn > seen.turns_taken
+        and last_turn % captain_count == ship
+        and may_be_collected(seen, letter.port)
+    }
+  }
 }
 
 // The best drop or swap has been compared with the same move for each other letter, since that's
@@ -187,13 +213,14 @@ fn value_in_barrel(seen: Outlook, letter: Letter) -> Int {
   letter.kind.postage * chance_wanted(seen, letter.port) * percent_collected / 100
 }
 
-// Returns the chance that at least one other captain is bound for `port`.
+// Returns the chance that at least one other captain is bound for `port`, and has a turn left in
+// which to pick its mail up.
 pub fn chance_wanted(seen: Outlook, port: Port) -> Percent {
-  claim result == guessed_demand(seen.wakes, seen.captain, port)
+  claim result == guessed_demand(seen, port)
 
   var unwanted: Percent = 100
   for other in Captain.all {
-    if other == seen.captain { continue }
+    if other == seen.captain or not seen.has_turn_left(other) { continue }
     unwanted = unwanted * (100 - guess.chance_bound_for(seen.wake(other), port)) / 100
   }
 
