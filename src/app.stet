@@ -42,6 +42,9 @@ pub fn App.seen(self) -> Outlook { @voyage.outlook(:you) }
 
 pub fn App.revealed_routes(self) -> Routes? {
   claim (result is none) == (@seen().turn() is not none)
+  claim if result is some(routes) {
+    every captain: Captain { routes[Int(captain)] == @voyage.outlook(captain).route }
+  }
 
   @voyage.revealed_routes()
 }
@@ -88,6 +91,12 @@ pub fn App.cancel(edit self) { (@refusal, @swapping_in) = (none, none) }
 
 // Returns the computer captain whose turn it is, if it's one of theirs.
 pub fn App.rival_to_move(self) -> Captain? {
+  // Every rival gets their turn, and none moves for the player.
+  claim every captain: Captain {
+    (result == captain)
+      == (captain is not :you and rules.refusal(@voyage.outlook(captain), :wait) is none)
+  }
+
   captain = try @seen().turn()
   if captain is :you { none } else { captain }
 }
