@@ -75,6 +75,36 @@ test "in the last week, a captain leaves mail only for those who have yet to mov
   expect choose(Outlook { ..seen, turns_taken: 45 }) == :drop(1)
 }
 
+// Bo and Cruz have each taken three letters for Sydney, and haven't been there yet.
+test "a captain takes sure postage, and leaves no mail for holds that stay full" {
+  // They have a turn each to come, and no time to sail first.
+  laden = Wake { calls: [:tahiti], pickups: [:sydney, :sydney, :sydney] }
+  seen = Outlook {
+    ..ada_sees([mail(:ada, :diary, :sydney, :hand), mail(:bo, :note, :lima, :barrel)]),
+    wakes: [Wake {}, Wake {}, laden, laden],
+    turns_taken: 45,
+  }
+
+  expect choose(seen) == :pick_up(1)
+}
+
+// In week 7, you want Lima. Bo and Cruz can only make room by sailing to Sydney.
+test "a captain leaves no mail for the port where a rival's full hold will be emptied" {
+  laden = Wake { calls: [:tahiti], pickups: [:sydney, :sydney, :sydney] }
+  seen = Outlook {
+    ..ada_sees([mail(:ada, :diary, :sydney, :hand), mail(:ada, :note, :lima, :hand)]),
+    wakes: [
+      Wake { calls: [:acapulco, :panama], pickups: [:lima, :chiloe] },
+      Wake { calls: [:acapulco, :panama, :lima] },
+      laden,
+      laden,
+    ],
+    turns_taken: 25,
+  }
+
+  expect choose(seen) == :drop(1)
+}
+
 // Redraws every letter that isn't the captain's to drop, take back, pick up or deliver.
 fn with_other_mail_redrawn(seen: Outlook, edit rng: random.Rng) -> Outlook {
   useless_ports = Port.all.filter(port => not seen.is_bound_for(port))
