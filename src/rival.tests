@@ -2,7 +2,7 @@ import random
 import ./chart { Route }
 import ./mail { Kind, Place }
 import ./postage
-import ./voyage { Voyage }
+import ./voyage { Voyage, can_be_picked_up }
 import ./wake { Wake }
 
 // It's Ada's first turn. She's bound for Acapulco, Panama, Lima and Chiloe, in that order.
@@ -103,6 +103,30 @@ test "a captain leaves no mail for the port where a rival's full hold will be em
   }
 
   expect choose(seen) == :drop(1)
+}
+
+// The game itself is the judge of what can be picked up. Most moves are chosen, which fills holds.
+test "a captain sees a use in leaving a letter just when a rival could pick it up" (
+  seed: u64,
+  luck: u64,
+) {
+  set_time_limit(120s)
+  var game = Voyage.new(seed), rng = random.new(luck)
+  while game.outlook(:you).turn() is some(captain) {
+    seen = game.outlook(captain)
+    chosen = choose(seen)
+    other = rng.choice(rules.allowed_moves(seen)) else panic("there's no move")
+    for move in [chosen, other] {
+      :drop(id) | :swap(id, _) = move else continue
+      var after = copy game
+      after.play(captain, move)
+      is_wanted = chance_wanted(seen, known_letter(seen, id).port) > 0
+      expect is_wanted == can_be_picked_up(after, id)
+      expect is_wanted or move != chosen
+    }
+
+    game.play(captain, if rng.below(4) == 0 { other } else { chosen })
+  }
 }
 
 // Redraws every letter that isn't the captain's to drop, take back, pick up or deliver.

@@ -208,3 +208,30 @@ pub fn disguised(game: Voyage, later: Voyage, edit rng: random.Rng) -> Voyage {
 
   Voyage { ..game, routes, letters }
 }
+
+// Returns whether a rival could ever pick up the letter `id`, which has just been left. It plays
+// the voyage out on each route that fits their wake.
+pub fn can_be_picked_up(game: Voyage, id: Int) -> Bool {
+  Captain.all.any(ship => guess.possible_routes(game.wakes[Int(ship)]).any(route => {
+    var routes = game.routes
+    routes[Int(ship)] = route
+    route.is_bound_for(game.letters[id].port, from: 0)
+      and ship != game.letters[id].writer
+      and sails_until_it_can_take(Voyage { ..game, routes }, ship, id)
+  }))
+}
+
+// Only sailing makes room in a hold, so no other move could help.
+fn sails_until_it_can_take(take start: Voyage, ship: Captain, id: Int) -> Bool {
+  var game = start
+  while game.outlook(ship).turn() is some(captain) {
+    if captain == ship {
+      if rules.refusal(game.outlook(ship), :pick_up(id)) is none { return true }
+      game.play(ship, :sail) catch _ { return false }
+    } else {
+      game.play(captain, :wait)
+    }
+  }
+
+  false
+}
