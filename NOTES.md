@@ -24,7 +24,7 @@ SPEC.md is a short brief, so these were decided here. The owner may want them ot
 - A letter that's still in a hand or the barrel at the end pays nothing and costs nothing.
 - Captains who tie for the most postage share the win.
 - A guess doesn't use the letters that a captain dropped or passed over.
-- In the last week, a computer captain leaves mail only for rivals who have yet to move.
+- A computer captain leaves mail only for rivals who could still take it. They need a turn to do it in, and room in the hold, or time to make some by sailing to an earlier port.
 - `n` deals the voyage whose seed is one higher. The seed is shown when a voyage ends.
 - `q` asks first if a voyage is under way. Ctrl-C doesn't, and exits with 130. Nothing is saved.
 - The voyage is paused while the rules are open, `q` is asking, or the window is too small.

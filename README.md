@@ -68,8 +68,8 @@ Your fourth port is home, and you only go there after the last week, when every 
 **Guesses and computer captains**
 - The evidence about a ship is exactly its pickups and sailings. A guess is the share of the routes that fit them which have the port ahead, rounded up. It's never 0 for a port that's really ahead.
 - What a captain knows doesn't depend on rivals' routes, the letters in their hands or the luck to come. A computer captain is handed its own view, and the move that it chooses from that is the one that's played.
-- On its turn, it always finds an allowed move, and none that it values more. The letters that rivals have left or hold don't affect a move's value, unless the move picks that very letter up.
-- When it leaves a letter, that's the one that its guesses and the postage favor most, and for a port that some rival with a turn left may be bound for. It takes back the one that they favor least, and doesn't wait when it could leave better mail.
+- On its turn, it always finds an allowed move, and none that it values more. Beyond the pickups that it saw, rivals' letters don't affect a move's value, unless the move picks that very letter up.
+- When it leaves a letter, that's the one that its guesses and the postage favor most, and for a port that some rival with a turn left may be bound for. It takes back the one that they favor least, and doesn't wait when it could leave better mail. Only rivals who could take a letter in time count toward that, and finding them is only tested.
 
 **Secrets**
 - The real routes are revealed when the voyage ends, and no sooner.
@@ -84,6 +84,7 @@ Your fourth port is home, and you only go there after the last week, when every 
 ## What's only tested
 - That the deal is even, and the shape of all 160 routes.
 - That 100% means certain.
+- That a computer captain sees a use in leaving a letter just when a rival could pick it up, going by their turns and the room in their hold. That's compared with playing the voyage out.
 - How computer captains weigh pickups and sailings against drops, that rivals' other mail doesn't break their ties, and that they earn more by watching.
 - That keys, pauses and the letters that you're dealt in port give no secret away. Two voyages with different secrets are played side by side, and their whole screens are compared after every key and move.
 - The rest of the interface: that each legal move can be typed, that rivals take their turns, the logbook's words, the odds, totals and winners as they're shown, quitting, and starting the next voyage.

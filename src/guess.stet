@@ -1,6 +1,7 @@
 // Guessing where a ship is bound. A Wake is the only evidence, and every route that fits it counts
 // as equally likely.
-import ./chart { Port, Route, all_routes }
+import ./chart { Leg, Port, Route, all_routes, route_length }
+import ./outlook { hold_limit }
 import ./wake { Wake, is_left_by }
 
 pub type Percent = Int where 0 <= it <= 100
@@ -41,4 +42,24 @@ pub fn chance_bound_for(wake: Wake, port: Port) -> Percent {
   routes = possible_routes(wake)
   matches = routes.count(route => route.is_bound_for(port, from: wake.next_leg()))
   if matches == 0 { 0 } else { (100 * matches).ceil_div(routes.size) }
+}
+
+// Returns whether the ship could pick up mail for `port` within this many turns, on any route that
+// fits its wake. If its hold is full, it has to spend turns on sailing until it lands something.
+pub fn could_take(wake: Wake, port: Port, turns: Size) -> Bool {
+  claim if result { turns > 0 }
+
+  for leg in wake.next_leg()..min(wake.next_leg() + turns, route_length) {
+    if all_routes().any(route => fits(route, wake) and takes_on(route, leg, wake, port)) {
+      return true
+    }
+  }
+
+  false
+}
+
+// Just before it sails `leg`, a ship still holds what it picked up for the ports ahead.
+fn takes_on(route: Route, leg: Leg, wake: Wake, port: Port) -> Bool {
+  route.is_bound_for(port, from: leg)
+    and wake.pickups.count(held => route.is_bound_for(held, from: leg)) < hold_limit
 }

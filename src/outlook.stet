@@ -31,8 +31,8 @@ pub fn Outlook.turn(self) -> Captain? {
 }
 
 // Counts the turn that's about to be taken.
-pub fn Outlook.has_turn_left(self, captain: Captain) -> Bool {
-  @turns_taken <= turn_count - captain_count + Int(captain)
+pub fn Outlook.turns_left(self, captain: Captain) -> Size {
+  (turn_count - @turns_taken + Int(captain)) / captain_count
 }
 
 // Counts from 1, and stays at the last week once the voyage is over.

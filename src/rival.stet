@@ -21,14 +21,14 @@ const value_per_week_behind = 25
 
 const weeks_per_leg = 4
 
-// The chance that the guesses give of some rival with a turn left calling at `port`.
+// The chance that the guesses give of some rival who could take its mail calling at `port`.
 spec fn guessed_demand(seen: Outlook, port: Port) -> Int {
   misses = Captain.all.map(ship => {
-    last_turn = turn_count - captain_count + Int(ship)
-    if ship == seen.captain or last_turn < seen.turns_taken {
-      100
+    wake = seen.wakes[Int(ship)]
+    if ship != seen.captain and guess.could_take(wake, port, seen.turns_left(ship)) {
+      100 - guess.chance_bound_for(wake, port)
     } else {
-      100 - guess.chance_bound_for(seen.wakes[Int(ship)], port)
+      100
     }
   })
 
@@ -60,7 +60,7 @@ pub fn choose(seen: Outlook) -> Move uses nothing {
     if rules.refusal(seen, move) is none { value(seen, move) <= value(seen, result) }
   }
 
-  // It never spends a turn on leaving mail that no rival will come for.
+  // It only leaves mail for a port that some rival with a turn left may be bound for.
   claim if result is :drop(id) | :swap(id, _) {
     seen.letter(id) is some(letter) and may_be_collected(seen, letter.port)
   }
@@ -187,8 +187,8 @@ fn value(seen: Outlook, move: Move) -> Int {
   }
 }
 
-// The letters that rivals have dropped, passed over or hold make no difference to the value of a
-// move, unless it picks that very letter up.
+// Beyond the pickups in the wakes, rivals' letters make no difference to the value of a move,
+// unless it picks that very letter up.
 pub proof fn other_mail_is_no_evidence(a: Outlook, b: Outlook, move: Move) {
   require rules.refusal(a, move) is none and rules.refusal(b, move) is none
   require a.captain == b.captain and a.route == b.route
@@ -213,15 +213,19 @@ fn value_in_barrel(seen: Outlook, letter: Letter) -> Int {
   letter.kind.postage * chance_wanted(seen, letter.port) * percent_collected / 100
 }
 
-// Returns the chance that at least one other captain is bound for `port`, and has a turn left in
-// which to pick its mail up.
+// Returns the chance that at least one other captain is bound for `port`, among those who have the
+// turns and the room to pick its mail up.
 pub fn chance_wanted(seen: Outlook, port: Port) -> Percent {
   claim result == guessed_demand(seen, port)
 
   var unwanted: Percent = 100
   for other in Captain.all {
-    if other == seen.captain or not seen.has_turn_left(other) { continue }
-    unwanted = unwanted * (100 - guess.chance_bound_for(seen.wake(other), port)) / 100
+    wake = seen.wake(other)
+    if other == seen.captain or not guess.could_take(wake, port, seen.turns_left(other)) {
+      continue
+    }
+
+    unwanted = unwanted * (100 - guess.chance_bound_for(wake, port)) / 100
   }
 
   100 - unwanted
