@@ -101,6 +101,7 @@ pub proof fn screen_keeps_secrets(frame: Frame, a: App, b: App) {
   require look_alike(a, b) and a.seen().turn() is not none
 
   claim identical(drawn(frame, a), drawn(frame, b))
+  claim small_window_prompt(a) == small_window_prompt(b)
 }
 
 fn drawn(take frame: Frame, app: App) -> Frame {

@@ -1,7 +1,23 @@
-// Two games that look alike go on doing so, for as long as the same moves are made in them, and
-// turn up the same letters and ports. These functions are only here to be proved, and there's one
-// for each of App's methods that changes it during a voyage.
+// Two games that deal the player the same view look alike. They go on doing so for as long as the
+// same moves are made in them, and turn up the same letters and ports. These functions are only
+// here to be proved, and there's one for each of App's methods that makes or changes it.
 part of app
+
+pub fn new_keeps_secrets(seed: u64, other_seed: u64) -> ProofOnly<Bool> {
+  claim result
+
+  (a, b) = (App.new(seed), App.new(other_seed))
+  proof_only(if a.seen() == b.seen() { look_alike(a, b) })
+}
+
+pub fn start_next_voyage_keeps_secrets(edit a: App, edit b: App) -> ProofOnly<Bool> {
+  claim result
+
+  spec were_alike = look_alike(a, b)
+  a.start_next_voyage()
+  b.start_next_voyage()
+  proof_only(if were_alike and a.seen() == b.seen() { look_alike(a, b) })
+}
 
 pub fn attempt_keeps_secrets(edit a: App, edit b: App, move: Move) -> ProofOnly<Bool> {
   claim result
