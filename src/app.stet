@@ -36,7 +36,11 @@ pub type App {
     }
   }
 
-pub fn App.new(seed: u64) -> App { App { seed, voyage: Voyage.new(seed) } }
+pub fn App.new(seed: u64) -> App {
+  claim result.seed == seed and identical(result.voyage, Voyage.new(seed)) and result.log.is_empty()
+
+  App { seed, voyage: Voyage.new(seed) }
+}
 
 pub fn App.seen(self) -> Outlook { @voyage.outlook(:you) }
 
@@ -50,6 +54,9 @@ pub fn App.revealed_routes(self) -> Routes? {
 }
 
 pub fn App.start_next_voyage(edit self) {
+  // It's the deal that the new seed names, and not the one whose routes were just revealed.
+  claim @seed == old @seed +% 1 and identical(@voyage, Voyage.new(@seed)) and @log.is_empty()
+
   self = App { ..App.new(@seed +% 1), mode: :board, shows_guesses: @shows_guesses }
 }
 

@@ -43,3 +43,11 @@ test "--seed deals the same voyage every time" with Env = FakeEnv { arguments: [
   Stdin.after(2s, "q")
   expect main() == 0 and Stdout.out.contains("Lima > Acapulco > Honolulu > Manila")
 }
+
+test "without --seed, the deal is chosen at random" {
+  run_as_written()
+  Random.below.answer_next(7)
+  Stdin.after(1s, "\r")
+  Stdin.after(2s, "q")
+  expect main() == 0 and Stdout.out.contains("Lima > Acapulco > Honolulu > Manila")
+}
