@@ -3,7 +3,7 @@ import random
 import ./app { disguise_choice, disguise_move, force_move, outlook_of }
 import ./chart { Port }
 import ./guess
-import ./mail { Captain, Place }
+import ./mail { Captain, Letter, Place }
 import ./rival
 
 type Sitting { app: App, session: ui.Session }
@@ -297,6 +297,88 @@ test "whatever is pressed, the board shows each of your letters and all of the b
     cards_drawn = screen.count("d│") + screen.count("d║")
     expect cards_drawn
       == [Place.hand, :barrel, :hold(:you)].sum(place => seen.letters_in(place).size)
+  }
+}
+
+// Returns the characters of a row from `column` on, with spaces beyond the row's end.
+fn cells(screen: Str, column: Int, row: Int, width: Size) -> Text {
+  screen.lines()[row].pad_end(80).char_list()[column..column + width].map(c => "{c}").join("")
+}
+
+// Checks a card's face. `key` is empty for one that can't be chosen.
+fn expect_card(screen: Str, column: Int, row: Int, key: Str, letter: Letter?) {
+  face = List.filled_by(2, line => cells(screen, column + 1, row + 1 + line, 8)).join(" ")
+  shown = letter else {
+    expect face.is_blank()
+    return
+  }
+
+  expect face.words().list().join(" ")
+    == "{shown.port.title} {shown.kind.title} {shown.kind.postage}d"
+  expect cells(screen, column + 1, row, 3) == if key.is_empty() { "───" } else { "[{key}]" }
+  expect cells(screen, column, row + 3, 10).contains(shown.writer.title)
+    == (shown.place is not :hand)
+}
+
+fn Sitting.expect_true_cards(edit self) {
+  (screen, seen) = (@screen(), @app.seen())
+  for at, slot in cards.barrel_slots(seen) {
+    expect_card(screen, 10 * at, 13, "{slot.key}", slot.card?.1)
+    can_take = slot.card is some((id, _)) and rules.refusal(seen, :pick_up(id)) is none
+    expect (cells(screen, 10 * at, 13, 1) == "╔") == can_take
+  }
+
+  for at, slot in cards.hand_slots(seen) {
+    expect_card(screen, 10 * at, 18, "{slot.key}", slot.card?.1)
+  }
+
+  for at in 0..3 {
+    expect_card(screen, 50 + 10 * at, 18, "", seen.letters_in(:hold(:you)).get(at)?.1)
+  }
+}
+
+// Returns the letters and digits below a port's name on the chart.
+fn marks_at(screen: Str, port: Port) -> Text {
+  for row in 1..10 {
+    (before, some(_)) = cells(screen, 0, row, 42).cut_text(port.title) else continue
+    below = cells(screen, before.char_count() + port.title.size / 2 - 6, row + 1, 12)
+    return below.bytes.filter(c => c.is_letter() or c.is_digit()).map(c => "{Char(c)}").join("")
+  }
+
+  panic("every port is on the chart")
+}
+
+// Returns a ship's mark at a port on your turn, going by the logbook and its real route.
+fn Sitting.true_mark(self, ship: Captain, port: Port) -> Text {
+  moves = @app.log.filter(entry => entry.captain == ship).map(entry => entry.move)
+  sailings = moves.count(move => move is :sail)
+  leg = outlook_of(@app, ship).route.leg_to(port, from: 0) else return ""
+  initial = ship.title[..1]
+  if ship is not :you and leg == sailings - 1 and moves.last() == :sail { return initial }
+  if leg < sailings { return initial.lower_ascii() }
+  if ship is :you { return "{leg + 1}" }
+
+  took_its_mail = moves.any(move => move is :pick_up(id) and @app.seen().letter(id)?.port == port)
+  if took_its_mail { initial } else { "" }
+}
+
+test "every week, the cards, the chart and the next port are shown as they are" (
+  seed: u64,
+  luck: u64,
+) {
+  set_time_limit(120s)
+  var game = Sitting.new(seed), rng = random.new(luck)
+  for _ in 0..12 {
+    game.expect_true_cards()
+    (screen, seen) = (game.screen(), game.app.seen())
+    for port in Port.all {
+      expect marks_at(screen, port) == Captain.all.map(ship => game.true_mark(ship, port)).join("")
+    }
+
+    leg = seen.wake(:you).calls.size
+    expect screen.contains("s sail to {seen.route.port(leg).title}") == (leg < 3)
+    move = rng.choice(rules.allowed_moves(seen)) else panic("there's no move")
+    _ = game.press(keys_for(seen, if rng.below(2) == 0 { move } else { rival.choose(seen) }) + " ")
   }
 }
 
