@@ -6,7 +6,7 @@ SPEC.md is a short brief, so these were decided here. The owner may want them ot
 - **Is there one barrel, or one on every island?** There's one. A ship sails from it to the next port on its route, and is back for its next turn.
 - **May a captain bluff, by taking mail for a port that isn't on the route?** No. Every pickup is then honest evidence, and no letter can be taken just to spoil it.
 - **Are "a few letters" all that a captain ever gets?** No. The crew writes more at each port, and a letter exists from the moment that it's written, so there's no draw pile or discard pile.
-- **Should the next voyage's seed be a secret?** It isn't. The seed is shown at the end and `n` deals the next one, so a player who wants to cheat could look that deal up with `--seed`.
+- **Should the next voyage's seed be a secret?** It isn't. The seed is shown at the end and `n` deals the next one, so a player who wants to cheat could look that deal up with `--seed`. The first voyage's seed is one of a million, so a program can also find it from the opening board in seconds. Drawing each seed at random from all 64 bits would stop both, but a seed would be too long to note down.
 
 ## Rules that must always hold
 1. Every letter is in exactly one hand, barrel, hold or destination. None is lost, copied or rewritten, and none moves unless it's dropped, taken back, picked up or delivered.
@@ -26,5 +26,7 @@ SPEC.md is a short brief, so these were decided here. The owner may want them ot
 - A guess doesn't use the letters that a captain dropped or passed over.
 - A computer captain leaves mail only for rivals who could still take it. They need a turn to do it in, and room in the hold, or time to make some by sailing to an earlier port.
 - `n` deals the voyage whose seed is one higher. The seed is shown when a voyage ends.
-- `q` asks first if a voyage is under way. Ctrl-C doesn't, and exits with 130. Nothing is saved.
+- `?` and `l` do nothing once a voyage is over.
+- While you're asked which letter to take back, `s` and `w` still make their moves, and `1` to `5` choose another letter to drop.
+- `q` asks first if a voyage is under way, and declining goes back to the board, even from the rules. Ctrl-C doesn't, and exits with 130. Nothing is saved.
 - The voyage is paused while the rules are open, `q` is asking, or the window is too small.

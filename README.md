@@ -59,7 +59,7 @@ Your fourth port is home, and you only go there after the last week, when every 
 - A move moves just the letters that it names. Sailing delivers just that ship's mail for its next port, the last move of the voyage delivers what's left in the holds, and nothing else delivers. New letters are only written in port, where they fill the hand.
 - Nobody carries their own letter, and no hand, hold or share of the barrel goes over its limit. A letter in a hold is for a port that's ahead of that ship.
 - Every legal move is accepted, and no other. A refused move changes nothing.
-- Captains move in turn, the one whose turn it is always has a move, and each move brings the end one turn closer. A voyage changes only by moves, and each gets one entry in the logbook.
+- Captains move in turn, the one whose turn it is always has a move, and each move brings the end one turn closer. A voyage changes only by moves, and each gets one entry in the logbook. The next voyage is the deal of the next seed, with an empty logbook.
 
 **Postage**
 - A captain's total is exactly the postage on the delivered letters that they wrote or carried. Nothing starts out delivered.
@@ -74,7 +74,7 @@ Your fourth port is home, and you only go there after the last week, when every 
 **Secrets**
 - The real routes are revealed when the voyage ends, and no sooner.
 - Until then, two games that differ only in what's hidden from you draw the same screen, cell for cell. That covers the seed, and rivals' routes and hands.
-- Such games stay alike, logbook and refusals included, for as long as the same moves are made in both and turn up the same letters and ports.
+- Two deals that show you the same route and letters start as such games. They stay alike, logbook and refusals included, for as long as the same moves are made in both and turn up the same letters and ports.
 
 ## Where the proofs stop
 - They take the limits, the twelve weeks, the postage rates and the ports of each route from the same definitions as the game does. Tests check those against this page.
@@ -87,4 +87,4 @@ Your fourth port is home, and you only go there after the last week, when every 
 - That a computer captain sees a use in leaving a letter just when a rival could pick it up, going by their turns and the room in their hold. That's compared with playing the voyage out.
 - How computer captains weigh pickups and sailings against drops, that rivals' other mail doesn't break their ties, and that they earn more by watching.
 - That keys, pauses and the letters that you're dealt in port give no secret away. Two voyages with different secrets are played side by side, and their whole screens are compared after every key and move.
-- The rest of the interface: that each legal move can be typed, that rivals take their turns, the logbook's words, the odds, totals and winners as they're shown, quitting, and starting the next voyage.
+- The rest of the interface: that each legal move can be typed, that rivals take their turns, the cards and the chart's marks, the logbook's words, the odds, totals and winners as they're shown, quitting, choosing a seed, and that `n` only works once a voyage is over.
