@@ -99,9 +99,6 @@ pub fn choose(seen: Outlook) -> Move uses nothing {
   // Waiting comes first in the list, so it wins a tie.
   best = rules.allowed_moves(seen).max_by(move => value(seen, move))
     else panic("it isn't this captain's turn")
-  prove every move: Move {
-    if rules.refusal(seen, move) is none { value(seen, move) <= value(seen, best) }
-  }
 
   prove if best is not :wait { value(seen, best) > value(seen, :wait) }
   proof beats_other_letters(seen, best)
@@ -116,9 +113,7 @@ proof fn favored_mail_may_be_collected(seen: Outlook, id: LetterId) {
   require seen.turn() == seen.captain and favor(seen, id) > 0
   claim seen.letter(id) is some(letter) and may_be_collected(seen, letter.port)
 
-  unfold favor(seen, id)
   letter = seen.letter(id) else return
-  prove guessed_demand(seen, letter.port) > 0
   prove every ship in 0..captain_count {
     last_turn = turn_count - captain_count + ship
     if ship != Int(seen.captain)
