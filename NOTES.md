@@ -1,32 +1,35 @@
 # Notes
 
 ## Open questions
-SPEC.md is a short brief, so these were decided here. The owner may want them otherwise.
-
-- **Is there one barrel, or one on every island?** There's one. A ship sails from it to the next port on its route, and is back for its next turn.
-- **May a captain bluff, by taking mail for a port that isn't on the route?** No. Every pickup is then honest evidence, and no letter can be taken just to spoil it.
-- **Are "a few letters" all that a captain ever gets?** No. The crew writes more at each port, and a letter exists from the moment that it's written, so there's no draw pile or discard pile.
-- **Should the next voyage's seed be a secret?** It isn't. The seed is shown at the end and `n` deals the next one, so a player who wants to cheat could look that deal up with `--seed`. The first voyage's seed is one of a million, so a program can also find it from the opening board in seconds. Drawing each seed at random from all 64 bits would stop both, but a seed would be too long to note down.
+- **Is it all right that a computer captain's sealed port can be worked out?** It's never shown. But each captain wagers by a published rule, from evidence that everyone saw, so a player who does the same sums gets the same port, and knows that Cruz's wagers are always right. That tells them nothing that the pickups and sailings don't. Only some chance in the captains' choices would stop it.
 
 ## Rules that must always hold
 1. Every letter is in exactly one hand, barrel, hold or destination. None is lost, copied or rewritten, and none moves unless it's dropped, taken back, picked up or delivered.
 2. Nobody carries their own letter.
-3. A delivery pays its postage to both the writer and the carrier, once, and nothing else pays.
-4. Computer captains don't peek. They guess routes only from the pickups and sailings that everyone saw, and choose what to leave by those guesses.
+3. A delivery pays its postage to both the writer and the carrier, once, and nothing else pays postage. A total is postage plus wagers, and may be negative.
+4. Computer captains don't peek. They guess routes only from the pickups and sailings that everyone saw, and choose what to leave and what to wager by those guesses. Wagers are never evidence.
 5. The evidence never lies: nothing that a ship is seen to do rules out its real route.
-6. My screen gives away no rival's route or hand while the voyage lasts.
+6. While the voyage lasts, nothing that I or a computer captain can see gives away another's route, hand or sealed port, or whether a wager is right.
 7. Captains move in turn, and every voyage ends, with every route revealed and the postage totaled.
+8. A captain wagers only on their own turn, before moving, and at most once on each rival in a voyage. A wager is final, and doesn't use the turn.
+9. Each wager is settled exactly once, when the voyage ends, as it was made and against the real route. A right one wins 13d less its week, and a wrong one costs 2d. It moves no letter and changes nobody's postage, and the rival neither pays nor gains.
 
 ## Other rules
+- There's one barrel. A ship sails from it to the next port on its route, and is back for its next turn.
 - The player moves first in every week, which is worth about a penny a voyage.
 - The barrel starts with two letters from each captain. Every port, postage and route is equally likely in the deal, so two ships may share a route.
-- Letters in the barrel and in holds are face up. One that's taken back into a hand is hidden again.
+- Letters in the barrel and in holds are face up. One that's taken back into a hand is hidden again, though the logbook says what everyone saw taken back.
 - A letter that's still in a hand or the barrel at the end pays nothing and costs nothing.
-- Captains who tie for the most postage share the win.
+- Captains who tie for the highest total share the win.
 - A guess doesn't use the letters that a captain dropped or passed over.
 - A computer captain leaves mail only for rivals who could still take it. They need a turn to do it in, and room in the hold, or time to make some by sailing to an earlier port.
-- `n` deals the voyage whose seed is one higher. The seed is shown when a voyage ends.
+- `n` deals the voyage whose seed is one higher. The seed is shown when a voyage ends. Seeds are short enough to note down, so they're no defense against a player who looks a deal up.
 - `?` and `l` do nothing once a voyage is over.
 - While you're asked which letter to take back, `s` and `w` still make their moves, and `1` to `5` choose another letter to drop.
-- `q` asks first if a voyage is under way, and declining goes back to the board, even from the rules. Ctrl-C doesn't, and exits with 130. Nothing is saved.
+- The wager slip covers the cards. Up, Down, `l`, `?` and `q` still work while it's open, and leave its choices as they were. Sealing a wager closes it.
+- Picking a rival you've already wagered on shows the refusal at once, and Enter seals nothing until you pick another.
+- A computer captain's wagers and its move come together, after one pause.
+- A logbook that's scrolled back stays put while rivals move, and after a move that's refused. Up and Down bring it back if the lookout is covering it.
+- The pence beside the chart are postage alone, even once the voyage is over.
+- `q` asks first if a voyage is under way, which it is from the first move or wager. Declining goes back to the board, even from the rules. Ctrl-C doesn't, and exits with 130. Nothing is saved.
 - The voyage is paused while the rules are open, `q` is asking, or the window is too small.
