@@ -225,6 +225,17 @@ test "the lookout gives each rival's own odds, every week" {
   }
 }
 
+test "low odds, and the marks for ports that ships have been to, aren't dim" {
+  var game = Sitting.new()
+  screen = game.press("s w l")
+  expect marks_at(screen, :lima) == "y" and screen.contains("19%")
+
+  // These are all in their captains' colors.
+  for row in game.frame().runs() {
+    expect row.all(run => run.style.color is :usual or not run.style.dim)
+  }
+}
+
 test "the lookout doesn't hide the last moves of the voyage" {
   var game = Sitting.new()
   _ = game.press("l")

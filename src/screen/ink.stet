@@ -21,8 +21,6 @@ pub fn tint(captain: Captain) -> Style { Style { color: color_of(captain) } }
 
 pub fn strong_tint(captain: Captain) -> Style { Style { ..tint(captain), bold: true } }
 
-pub fn faint_tint(captain: Captain) -> Style { Style { ..tint(captain), dim: true } }
-
 // Draws a line with a title on it.
 pub fn heading(edit frame: Frame, column: Int, row: Int, width: Size, title: Str) {
   frame.put(column, row, "─".repeat(width), faint)

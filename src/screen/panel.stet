@@ -54,7 +54,7 @@ pub fn draw_guesses(edit frame: Frame, seen: Outlook) {
         "{"{chance}%".pad_start(4)} {"■".repeat(chance / 33)}"
       }
 
-      style = if chance > 50 { ink.strong_tint(captain) } else { ink.faint_tint(captain) }
+      style = if chance > 50 { ink.strong_tint(captain) } else { ink.tint(captain) }
       frame.put(column, 2 + Int(port), text, style)
     }
   }

@@ -61,7 +61,7 @@ pub fn draw(edit frame: Frame, seen: Outlook, away: [Captain]) {
     Run { text: " your route  ", style: ink.faint },
     Run { text: "A", style: ink.strong_tint(:ada) },
     Run { text: " bound for  ", style: ink.faint },
-    Run { text: "a", style: ink.faint_tint(:ada) },
+    Run { text: "a", style: ink.tint(:ada) },
     Run { text: " been to", style: ink.faint },
   ])
 }
@@ -115,7 +115,7 @@ fn mark(seen: Outlook, captain: Captain, port: Port, is_away: Bool) -> Run? {
   wake = seen.wake(captain)
   if is_away and wake.calls.last() == port { return ship(captain) }
   if wake.calls.has(port) {
-    return Run { text: initial(captain).lower_ascii(), style: ink.faint_tint(captain) }
+    return Run { text: initial(captain).lower_ascii(), style: ink.tint(captain) }
   }
 
   style = ink.strong_tint(captain)
