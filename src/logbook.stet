@@ -3,13 +3,15 @@ import ./mail { Captain, Letter, LetterId }
 import ./outlook { Outlook }
 import ./rules { Move }
 
+// A swap's text has two lines.
 pub data Entry { captain: Captain, move: Move, text: Text }
 
 // `before` and `after` are what the player saw on each side of the move.
 pub fn entry(captain: Captain, move: Move, before: Outlook, after: Outlook) -> Entry {
   deed = match move {
     :drop(id) => "left a {describe(moved(after, id))}"
-    :swap(id, _) => "swapped in a {describe(moved(after, id))}"
+    :swap(dropped, withdrawn) => "swapped in a {describe(moved(after, dropped))}\n"
+      + "and took back a {describe(moved(before, withdrawn))}"
     :pick_up(id) => "took {possessive(moved(after, id).writer)} {describe(moved(after, id))}"
     :sail => describe_sailing(captain, before, after)
     :wait => "waited"
@@ -18,8 +20,8 @@ pub fn entry(captain: Captain, move: Move, before: Outlook, after: Outlook) -> E
   Entry { captain, move, text: "{captain.title} {deed}" }
 }
 
-fn moved(after: Outlook, id: LetterId) -> Letter {
-  after.letter(id) else panic("everyone sees a letter that's dropped or picked up")
+fn moved(seen: Outlook, id: LetterId) -> Letter {
+  seen.letter(id) else panic("everyone sees a letter that's in the barrel or was picked up")
 }
 
 fn describe(letter: Letter) -> Text { "{letter.kind.title} for {letter.port.title}" }

@@ -58,8 +58,15 @@ test "dropping a third letter asks which to take back" {
   expect game.press(escape).contains("Your turn.") and game.app.log.is_empty()
   expect game.press("3c").contains("only take back a letter that you wrote")
   _ = game.press("3b")
-  expect game.last_entry() == "You swapped in a poem for Panama"
+  expect game.last_entry() == "You swapped in a poem for Panama\nand took back a diary for Monterey"
   expect game.app.seen().left_by(:you).map(((_, letter)) => letter.port) == [:lima, :panama]
+}
+
+test "the logbook shows both letters of a rival's swap" {
+  var game = Sitting.new()
+  screen = game.press("w ".repeat(7))
+  expect screen.lines()[8].ends_with("Ada swapped in a poem for Panama")
+  expect screen.lines()[9].ends_with("  and took back a note for Panama")
 }
 
 test "rivals move one at a time, or all at once after Space" {

@@ -1,5 +1,5 @@
 // The panel beside the chart.
-import extra/tui { Frame }
+import extra/tui { Frame, Run }
 import ../chart { Port }
 import ../guess
 import ../logbook
@@ -34,9 +34,20 @@ pub fn draw_captains(edit frame: Frame, seen: Outlook) {
 
 pub fn draw_log(edit frame: Frame, log: [logbook.Entry]) {
   ink.heading(edit frame, left, 6, width, "Logbook")
-  for at, entry in log.last_items(log_lines) {
-    frame.put(left + 1, 7 + at, entry.text, ink.tint(entry.captain))
+  rows = log_rows(log)
+  for at, row in rows.last_items(log_lines) { frame.put(left + 1, 7 + at, row.text, row.style) }
+}
+
+fn log_rows(log: [logbook.Entry]) -> List<Run> {
+  var rows = List<Run>()
+  for entry in log {
+    for at, line in entry.text.lines() {
+      indent = if at == 0 { "" } else { "  " }
+      rows.push(Run { text: "{indent}{line}", style: ink.tint(entry.captain) })
+    }
   }
+
+  rows
 }
 
 // Shows the guesses that the computer captains make, for a player who wants the help.
