@@ -21,6 +21,8 @@ pub type App {
   pub readonly swapping_in: LetterId? = none,
   pub mode: Mode = :rules,
   pub shows_guesses: Bool = false,
+  // The row that the logbook is scrolled back to, or none if it follows the newest entry.
+  pub log_top: Size? = none,
 }
   // The voyage changes only by a move, and each move gets one entry in the logbook. That's made
   // from the move and what the player saw, and nothing else.
@@ -79,6 +81,7 @@ pub fn App.attempt(edit self, move: Move) {
     log: @log,
     refusal: @refusal,
     swapping_in: none,
+    log_top: if @refusal is none { none } else { old @log_top },
   })
 
   @cancel()
@@ -136,6 +139,7 @@ fn App.play(edit self, captain: Captain, move: Move) {
   before = @seen()
   @voyage.play(captain, move)
   @log.push(logbook.entry(captain, move, before, @seen()))
+  if captain is :you { @log_top = none }
 }
 
 // Returns the voyage after a move, which is the same one if that's refused. It's for claims, which

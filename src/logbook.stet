@@ -4,7 +4,7 @@ import ./outlook { Outlook }
 import ./rules { Move }
 
 // A swap's text has two lines.
-pub data Entry { captain: Captain, move: Move, text: Text }
+pub data Entry { captain: Captain, week: Int, move: Move, text: Text }
 
 // `before` and `after` are what the player saw on each side of the move.
 pub fn entry(captain: Captain, move: Move, before: Outlook, after: Outlook) -> Entry {
@@ -17,7 +17,7 @@ pub fn entry(captain: Captain, move: Move, before: Outlook, after: Outlook) -> E
     :wait => "waited"
   }
 
-  Entry { captain, move, text: "{captain.title} {deed}" }
+  Entry { captain, week: before.week(), move, text: "{captain.title} {deed}" }
 }
 
 fn moved(seen: Outlook, id: LetterId) -> Letter {

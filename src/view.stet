@@ -55,13 +55,25 @@ fn handle_keys(edit app: App) {
   if app.mode is :rules {
     closing_keys: List<Key> = [:enter, :escape, :char(' '), :char('?')]
     if closing_keys.any(key => ui.is_pressed(key)) { app.mode = :board }
-  } else if app.revealed_routes() is not none {
+    return
+  }
+
+  if ui.is_pressed(:up) { scroll_log(edit app, -1) }
+  if ui.is_pressed(:down) { scroll_log(edit app, 1) }
+  if app.revealed_routes() is not none {
     if ui.is_pressed(:char('n')) { app.start_next_voyage() }
   } else {
     handle_voyage_keys(edit app)
     if app.rival_to_move() is not none { pace_rivals(edit app) }
   }
 }
+
+fn scroll_log(edit app: App, rows_down: Int) {
+  if is_lookout_shown(app) { app.shows_guesses = false }
+  app.log_top = panel.scroll_log(app.log, app.log_top, rows_down)
+}
+
+fn is_lookout_shown(app: App) -> Bool { app.shows_guesses and app.seen().turn() is not none }
 
 fn handle_voyage_keys(edit app: App) {
   seen = app.seen()
@@ -113,11 +125,11 @@ fn drawn(take frame: Frame, app: App) -> Frame {
 fn draw_board(edit frame: Frame, app: App) {
   seen = app.seen()
   draw_title(edit frame, seen)
-  if app.shows_guesses and seen.turn() is not none {
+  if is_lookout_shown(app) {
     panel.draw_guesses(edit frame, seen)
   } else {
     panel.draw_captains(edit frame, seen)
-    panel.draw_log(edit frame, app.log)
+    panel.draw_log(edit frame, app.log, app.log_top)
   }
 
   if app.revealed_routes() is some(routes) {

@@ -9,6 +9,8 @@ import ./rival
 type Sitting { app: App, session: ui.Session }
 
 const escape = "\x1b"
+const up = "\x1b[A"
+const down = "\x1b[B"
 
 // In voyage 7 you're bound first for Lima, and later for Manila. The barrel starts with mail for
 // Lima and Monterey (yours), Lima and Panama, Panama and Monterey, and Manila twice.
@@ -100,11 +102,11 @@ test "the board shows your route, and what each ship has been seen to do" {
     `  Honolulu      _\|/_  ┌──┐     Panama    >Ada    3d  Monterey Monterey`,
     `     3           /|\   ╞══╡        │       Bo     0d  Manila`,
     `   Manila         |    ╞══╡      Lima      Cruz   0d  Monterey`,
-    `    4 B       ▄▄█████▄▄████▄▄    \Y/      ─ Logbook ────────────────────────────`,
-    `   Sydney    ~~~~~\A/~\B/~\C/~  Chiloe     You took Cruz's poem for Manila`,
-    `      │                            │       Ada took Bo's diary for Monterey`,
-    `      ╰─── Tahiti ───── Rapa Nui ──╯       Bo left a diary for Monterey`,
-    `                                           Cruz took Bo's diary for Monterey`,
+    `    4 B       ▄▄█████▄▄████▄▄    \Y/      ─ Logbook from week 2 ──── ↑↓ scroll ─`,
+    `   Sydney    ~~~~~\A/~\B/~\C/~  Chiloe     Ada took Bo's diary for Monterey`,
+    `      │                            │       Bo left a diary for Monterey`,
+    `      ╰─── Tahiti ───── Rapa Nui ──╯       Cruz took Bo's diary for Monterey`,
+    `                                           ── Week 3 ──`,
     ` 1-4 your route  A bound for  a been to    You sailed to Lima, landing 3d`,
   ]
 }
@@ -321,6 +323,70 @@ test "whatever is pressed, the board shows each of your letters and all of the b
 // Returns the characters of a row from `column` on, with spaces beyond the row's end.
 fn cells(screen: Str, column: Int, row: Int, width: Size) -> Text {
   screen.lines()[row].pad_end(80).char_list()[column..column + width].map(c => "{c}").join("")
+}
+
+// Returns the five rows of the logbook that are in view.
+fn log_window(screen: Str) -> List<Text> {
+  List.filled_by(5, row => "{cells(screen, 43, 7 + row, 37).trim()}")
+}
+
+// Reads the logbook off the screen, by pressing Up until it stops.
+fn Sitting.read_log(edit self) -> List<Text> {
+  var rows = log_window(@screen())
+  loop {
+    window = log_window(@press(up))
+    if window == rows[..5] { return rows }
+    expect window[1..] == rows[..4]
+    rows.insert(0, window[0])
+  }
+}
+
+test "Up and Down scroll through the whole logbook, during the voyage and after it" {
+  var game = Sitting.new(), expected = List<Text>()
+  _ = game.press("w ".repeat(each(1, 7, 12)))
+  var week = 0
+  for entry in game.app.log {
+    if entry.captain is :you {
+      week += 1
+      expected.push("── Week {week} ──")
+    }
+
+    for line in entry.text.lines() { expected.push(line) }
+  }
+
+  expect game.read_log() == expected and expected[1] == "You waited"
+  for top in 1..=expected.size - 5 {
+    screen = game.press(down)
+    weeks_begun = expected[..top + 1].count(row => row.contains("Week"))
+    expect log_window(screen) == expected[top..top + 5]
+    expect screen.contains("Logbook from week {weeks_begun} ")
+  }
+
+  expect log_window(game.press(down)) == expected.last_items(5)
+}
+
+test "a logbook that fits doesn't scroll" {
+  var game = Sitting.new()
+  screen = game.press(each("", "w"))
+  expect game.press(each(up, down)) == screen
+}
+
+test "the logbook stays where it's scrolled to, until your next move" {
+  var game = Sitting.new()
+  scrolled = log_window(game.press("w w w" + up.repeat(3)))
+  expect log_window(game.press(" ")) == scrolled
+  expect game.press("a").contains("You can't carry") and log_window(game.screen()) == scrolled
+  expect log_window(game.press("s"))[3..] == ["── Week 4 ──", "You sailed to Lima"]
+}
+
+test "a logbook that's scrolled down to its end follows new entries again" {
+  var game = Sitting.new(), unscrolled = Sitting.new()
+  expect game.press("w w w{up}{down} ") == unscrolled.press("w w w ")
+}
+
+test "Up and Down bring the logbook back from behind the lookout" {
+  var game = Sitting.new()
+  expect game.press("w w l{each(up, down)}").contains("Logbook")
 }
 
 // Checks a card's face. `key` is empty for one that can't be chosen.

@@ -1,5 +1,5 @@
 // The panel beside the chart.
-import extra/tui { Frame, Run }
+import extra/tui { Frame, Style }
 import ../chart { Port }
 import ../guess
 import ../logbook
@@ -32,18 +32,41 @@ pub fn draw_captains(edit frame: Frame, seen: Outlook) {
   }
 }
 
-pub fn draw_log(edit frame: Frame, log: [logbook.Entry]) {
+// `top` is the first row to show, or none for the newest rows.
+pub fn draw_log(edit frame: Frame, log: [logbook.Entry], top: Size?) {
   ink.heading(edit frame, left, 6, width, "Logbook")
   rows = log_rows(log)
-  for at, row in rows.last_items(log_lines) { frame.put(left + 1, 7 + at, row.text, row.style) }
+  shown = rows[(top else newest_top(rows))..].first_items(log_lines)
+  for at, row in shown { frame.put(left + 1, 7 + at, row.text, row.style) }
+
+  // The first row's own week mark may be out of sight.
+  first = shown.first() else return
+  frame.put(left + 10, 6, "from week {first.week} ", ink.plain)
+  frame.put(left + 26, 6, if top is none { " ↑↓ scroll " } else { " ↓ for more " }, ink.plain)
 }
 
-fn log_rows(log: [logbook.Entry]) -> List<Run> {
-  var rows = List<Run>()
+// Returns the new `top` for `draw_log`. Scrolling stops at both ends.
+pub fn scroll_log(log: [logbook.Entry], top: Size?, rows_down: Int) -> Size? {
+  newest = newest_top(log_rows(log))
+  wanted = max((top else newest) + rows_down, 0)
+  if wanted < newest { wanted } else { none }
+}
+
+data LogRow { week: Int, text: Text, style: Style }
+
+fn newest_top(rows: [LogRow]) -> Size { max(rows.size - log_lines, 0) }
+
+fn log_rows(log: [logbook.Entry]) -> List<LogRow> {
+  var rows = List<LogRow>()
   for entry in log {
+    week = entry.week
+    if rows.last()?.week != week {
+      rows.push(LogRow { week, text: "── Week {week} ──", style: ink.plain })
+    }
+
     for at, line in entry.text.lines() {
       indent = if at == 0 { "" } else { "  " }
-      rows.push(Run { text: "{indent}{line}", style: ink.tint(entry.captain) })
+      rows.push(LogRow { week, text: "{indent}{line}", style: ink.tint(entry.captain) })
     }
   }
 
