@@ -1,10 +1,10 @@
 // Puts moves into words. It works from what the player can see, so it can't tell them too much.
 import ./mail { Captain, Letter, LetterId }
-import ./outlook { Outlook }
+import ./outlook { Outlook, Week }
 import ./rules { Move }
 
 // A swap's text has two lines.
-pub data Entry { captain: Captain, week: Int, move: Move, text: Text }
+pub data Entry { captain: Captain, week: Week, move: Move, text: Text }
 
 // `before` and `after` are what the player saw on each side of the move.
 pub fn entry(captain: Captain, move: Move, before: Outlook, after: Outlook) -> Entry {

@@ -1,6 +1,7 @@
 // What one captain knows. The screen and the computer captains are given nothing else.
 import ./chart { Port, Route }
 import ./mail { Captain, Letter, LetterId, Place, captain_count }
+import ./wager { SeenWager }
 import ./wake { Wake }
 
 pub const hand_limit = 5
@@ -13,6 +14,7 @@ pub const barrel_limit = 2
 pub const week_count = 12
 pub const turn_count = week_count * captain_count
 
+pub type Week = Int where 1 <= it <= week_count
 pub type TurnsTaken = Int where 0 <= it <= turn_count
 
 pub data Outlook {
@@ -23,6 +25,8 @@ pub data Outlook {
   // Indexed by Captain.
   wakes: [Wake; captain_count],
   turns_taken: TurnsTaken,
+  // In the order that they were made.
+  wagers: List<SeenWager> = [],
 }
 
 // Returns whose turn it is, or none once the voyage is over.
@@ -36,7 +40,7 @@ pub fn Outlook.turns_left(self, captain: Captain) -> Size {
 }
 
 // Counts from 1, and stays at the last week once the voyage is over.
-pub fn Outlook.week(self) -> Int { min(@turns_taken / captain_count + 1, week_count) }
+pub fn Outlook.week(self) -> Week { min(@turns_taken / captain_count + 1, week_count) }
 
 pub fn Outlook.wake(self, captain: Captain) -> read Wake { @wakes[Int(captain)] }
 
@@ -85,4 +89,8 @@ pub fn Outlook.left_by(self, writer: Captain) -> List<(LetterId, Letter)> {
   }
 
   @letters_in(:barrel).filter(((_, letter)) => letter.writer == writer)
+}
+
+pub fn Outlook.has_wagered_on(self, rival: Captain) -> Bool {
+  @wagers.any(wager => wager.maker == @captain and wager.rival == rival)
 }

@@ -1,6 +1,6 @@
-// The moves, and when each is allowed. That depends only on what the mover knows, so a refusal
-// can't give a secret away.
-import ./mail { LetterId }
+// The moves, and when a move or a wager is allowed. That depends only on what the mover knows, so a
+// refusal can't give a secret away.
+import ./mail { Captain, LetterId }
 import ./outlook { Outlook, barrel_limit, hold_limit }
 
 pub type Move =
@@ -23,6 +23,8 @@ pub table Refusal | message: Str {
   off_route       | "That port isn't ahead on your route."
   hold_full       | "Your hold is full."
   only_home_left  | "Only your home port is left. You'll sail there when the last week ends."
+  own_home        | "You can't wager on your own home."
+  already_wagered | "You've already wagered on that rival. You get one on each, and it's final."
 }
 
 // Returns why the captain can't make this move now, or none if it's allowed.
@@ -30,8 +32,7 @@ pub fn refusal(seen: Outlook, move: Move) -> Refusal? {
   // The captain whose turn it is always has a move, so a voyage can't get stuck.
   claim if move is :wait and seen.turn() == seen.captain { result is none }
 
-  turn = seen.turn() else return :voyage_over
-  if turn != seen.captain { return :not_your_turn }
+  if turn_refusal(seen) is some(reason) { return reason }
 
   match move {
     :drop(id) | :swap(id, _) if seen.letter(id)?.place != :hand => :not_in_hand
@@ -41,6 +42,11 @@ pub fn refusal(seen: Outlook, move: Move) -> Refusal? {
     :sail => if seen.wake(seen.captain).has_only_home_left() { :only_home_left } else { none }
     :wait => none
   }
+}
+
+pub fn turn_refusal(seen: Outlook) -> Refusal? {
+  turn = seen.turn() else return :voyage_over
+  if turn != seen.captain { :not_your_turn } else { none }
 }
 
 fn withdrawal_refusal(seen: Outlook, id: LetterId) -> Refusal? {
@@ -58,6 +64,14 @@ pub fn pickup_refusal(seen: Outlook, id: LetterId) -> Refusal? {
   if letter.writer == seen.captain { return :own_letter }
   if not seen.is_bound_for(letter.port) { return :off_route }
   if seen.hold_count(seen.captain) >= hold_limit { return :hold_full }
+  none
+}
+
+// Returns why the captain can't wager on `rival` now, or none if they can. Any port may be named.
+pub fn wager_refusal(seen: Outlook, rival: Captain) -> Refusal? {
+  if turn_refusal(seen) is some(reason) { return reason }
+  if rival == seen.captain { return :own_home }
+  if seen.has_wagered_on(rival) { return :already_wagered }
   none
 }
 

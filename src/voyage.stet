@@ -6,6 +6,7 @@ import ./mail { Captain, Kind, Letter, Place, captain_count }
 import ./outlook { Outlook, TurnsTaken, barrel_limit, hand_limit, hold_limit, turn_count }
 import ./postage
 import ./rules { Move }
+import ./wager { SeenWager, Wager }
 import ./wake { Wake, is_left_by }
 
 // Indexed by Captain.
@@ -18,6 +19,8 @@ pub type Voyage {
   // Indexed by Captain.
   wakes: [Wake; captain_count] = [Wake {}, Wake {}, Wake {}, Wake {}],
   turns_taken: TurnsTaken = 0,
+  // In the order that they were made.
+  wagers: List<Wager> = [],
   rng: random.Rng,
 }
   // Nobody carries their own letter.
@@ -40,6 +43,12 @@ pub type Voyage {
   // The holds are empty at the end.
   claim if @turns_taken == turn_count {
     every letter in @letters { letter.place is not :hold(_) }
+  }
+  // A captain has at most one wager on each rival, and none on their own home.
+  claim every at, wager in @wagers {
+    wager.maker != wager.rival and every earlier in 0..at {
+      @wagers[earlier].maker != wager.maker or @wagers[earlier].rival != wager.rival
+    }
   }
 
 spec fn has_room(letters: [Letter], captain: Captain) -> Bool {
@@ -104,8 +113,8 @@ spec fn place_after(letter: Letter, id: Int, mover: Captain, move: Move, next_po
 
 // The barrel starts full, so that there's something to take, and to learn from, on the first turn.
 pub fn Voyage.new(seed: u64) -> Voyage {
-  // Nothing has been carried, paid or seen before the first move.
-  claim result.turns_taken == 0
+  // Nothing has been carried, paid, seen or wagered before the first turn.
+  claim result.turns_taken == 0 and result.wagers.is_empty()
   claim every letter in result.letters { letter.place is :hand | :barrel }
   claim every wake in result.wakes { wake.calls.is_empty() and wake.pickups.is_empty() }
 
@@ -137,12 +146,24 @@ pub fn Voyage.outlook(self, captain: Captain) -> Outlook {
   claim result.barrel_count() == count_written(@letters, captain, :barrel)
   claim result.hold_count(captain) == count_held(@letters, captain)
 
+  // Everyone sees who made each wager, on whom and when. Only its maker sees the port.
+  claim result.wagers.size == @wagers.size
+  claim every at, made in @wagers {
+    result.wagers[at] == SeenWager {
+      maker: made.maker,
+      rival: made.rival,
+      week: made.week,
+      port: if made.maker == captain { some(made.port) } else { none },
+    }
+  }
+
   Outlook {
     captain,
     route: @routes[Int(captain)],
     letters: @letters.map(letter => as_seen_by(captain, letter)),
     wakes: @wakes,
     turns_taken: @turns_taken,
+    wagers: @wagers.map(wager => wager.sealed(captain)),
   }
 }
 
@@ -199,7 +220,7 @@ pub fn Voyage.play(edit self, captain: Captain, move: Move) {
     Int(captain) == old @turns_taken % captain_count and @turns_taken == old @turns_taken + 1
   }
 
-  claim @routes == old @routes
+  claim @routes == old @routes and @wagers == old @wagers
 
   // A wake records the ship's own pickups and sailings, and nothing else.
   claim every ship in 0..captain_count {
@@ -355,6 +376,30 @@ fn refill_hand(edit letters: List<Letter>, writer: Captain, edit rng: random.Rng
 
     letters.push(write_letter(writer, :hand, edit rng))
   }
+}
+
+// Seals a wager that `rival`'s home is `port`. Fails with a Refusal if the rules don't allow it.
+pub fn Voyage.wager(edit self, maker: Captain, rival: Captain, port: Port) {
+  // On their own turn, a captain may name any port for a rival that they haven't yet wagered on.
+  claim succeeds
+    == (old @turns_taken < turn_count
+      and old @turns_taken % captain_count == Int(maker)
+      and rival != maker
+      and every made in old @wagers { made.maker != maker or made.rival != rival })
+  claim fails == (rules.wager_refusal((old self).outlook(maker), rival) is not none)
+  claim if fails { identical(self, old self) }
+
+  // It's recorded as it was made, and those before it are final.
+  claim if succeeds {
+    @wagers == old @wagers + [Wager { maker, rival, week: @turns_taken / captain_count + 1, port }]
+  }
+
+  // It doesn't use the turn, move a letter, leave a wake or change the luck to come.
+  claim identical(self, Voyage { ..old self, wagers: @wagers })
+
+  seen = @outlook(maker)
+  if rules.wager_refusal(seen, rival) is some(reason) { fail reason }
+  @wagers.push(Wager { maker, rival, week: seen.week(), port })
 }
 
 // Returns every captain's route once the voyage is over, and none before.

@@ -166,6 +166,30 @@ test "ships go home, and routes are revealed, only when the last week ends" {
   expect game.places()[..2] == [:destination(:you), :barrel]
 }
 
+test "a captain gets one wager on each rival, on their own turn, and can still move" {
+  var game = voyage_with([])
+  expect game.wager(:ada, :bo, :lima) fails :not_your_turn
+  expect game.wager(:you, :you, :chiloe) fails :own_home
+  for rival in Captain.all[1..] { game.wager(:you, rival, :lima) }
+  game.play(:you, :wait)
+  game.wager(:ada, :bo, :lima)
+  for rival in Captain.all[1..] { game.play(rival, :wait) }
+  expect game.wager(:you, :ada, each(:lima, :chiloe)) fails :already_wagered
+  for _ in 1..12 { game.play_week(:wait) }
+  expect game.wager(:cruz, :ada, :chiloe) fails :voyage_over
+  expect game.wagers.size == 4
+}
+
+test "everyone sees who wagered on whom and when, but only the maker sees the port" {
+  var game = voyage_with([])
+  game.play_week(:wait)
+  game.play(:you, :wait)
+  game.wager(:ada, :bo, :chiloe)
+  sealed = SeenWager { maker: :ada, rival: :bo, week: 2 }
+  expect game.outlook(each(:you, :bo, :cruz)).wagers == [sealed]
+  expect game.outlook(:ada).wagers == [SeenWager { ..sealed, port: :chiloe }]
+}
+
 // Every pickup ends in a delivery, so a purser who pays at each pickup should reach the same
 // totals.
 test "any voyage ends with the postage that a purser would have paid" (seed: u64, luck: u64) {

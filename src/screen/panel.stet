@@ -4,7 +4,7 @@ import ../chart { Port }
 import ../guess
 import ../logbook
 import ../mail { Captain }
-import ../outlook { Outlook, week_count }
+import ../outlook { Outlook, Week, week_count }
 import ../postage
 import ./ink
 
@@ -52,7 +52,7 @@ pub fn scroll_log(log: [logbook.Entry], top: Size?, rows_down: Int) -> Size? {
   if wanted < newest { wanted } else { none }
 }
 
-data LogRow { week: Int, text: Text, style: Style }
+data LogRow { week: Week, text: Text, style: Style }
 
 fn newest_top(rows: [LogRow]) -> Size { max(rows.size - log_lines, 0) }
 
