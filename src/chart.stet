@@ -46,6 +46,8 @@ pub fn Route.port(self, leg: Leg) -> Port {
   Port.all[(start + offset) % port_count]
 }
 
+pub fn Route.home(self) -> Port { @port(route_length - 1) }
+
 // Returns whether the route calls at `port` on the leg `from` or a later one.
 pub fn Route.is_bound_for(self, port: Port, from: Leg) -> Bool {
   claim result == any leg in from..route_length { @port(leg) == port }

@@ -1,11 +1,14 @@
-// What deliveries pay. Totals are worked out from the letters, so there's no account to go wrong.
+// What deliveries and wagers pay. Totals are worked out from the letters and the wagers, so there's
+// no account to go wrong.
 import ./mail { Captain, Letter }
 import ./outlook { Outlook }
 
 // In pence.
-pub data Earnings { as_writer: Int, as_carrier: Int }
+pub data Earnings { as_writer: Int, as_carrier: Int, from_wagers: Int = 0 }
 
-pub fn Earnings.total(self) -> Int { @as_writer + @as_carrier }
+pub fn Earnings.postage(self) -> Int { @as_writer + @as_carrier }
+
+pub fn Earnings.total(self) -> Int { @postage() + @from_wagers }
 
 // Returns what one letter has paid a captain.
 fn paid(letter: Letter, captain: Captain) -> Earnings {
@@ -17,7 +20,7 @@ fn paid(letter: Letter, captain: Captain) -> Earnings {
 }
 
 pub fn earnings(seen: Outlook, captain: Captain) -> Earnings {
-  // Each delivered letter pays its writer once and its carrier once, and nothing else pays.
+  // Each delivered letter pays its writer once and its carrier once, and nothing else pays postage.
   claim result.as_writer == seen.letters.sum(it => {
     if it is some(letter) and letter.place is :destination(_) and letter.writer == captain {
       letter.kind.postage
@@ -34,6 +37,11 @@ pub fn earnings(seen: Outlook, captain: Captain) -> Earnings {
     }
   })
 
+  // Each settled wager counts once, and only for its maker.
+  claim result.from_wagers == seen.wagers.sum(wager => {
+    if wager.maker == captain and wager.payout is some(pence) { pence } else { 0 }
+  })
+
   Earnings {
     as_writer: seen.letters.sum(it => if it is some(letter) {
       paid(letter, captain).as_writer
@@ -45,14 +53,18 @@ pub fn earnings(seen: Outlook, captain: Captain) -> Earnings {
     } else {
       0
     }),
+    from_wagers: seen.wagers.sum(wager => {
+      if wager.maker == captain and wager.payout is some(pence) { pence } else { 0 }
+    }),
   }
 }
 
 spec fn total_of(seen: Outlook, captain: Captain) -> Int {
-  earnings(seen, captain).as_writer + earnings(seen, captain).as_carrier
+  earned = earnings(seen, captain)
+  earned.as_writer + earned.as_carrier + earned.from_wagers
 }
 
-// Returns all the captains, from the most postage to the least.
+// Returns all the captains, from the highest total to the lowest.
 pub fn ranking(seen: Outlook) -> List<Captain> {
   claim is_permutation(result, Captain.all)
   claim every place in 1..result.size {
@@ -62,7 +74,7 @@ pub fn ranking(seen: Outlook) -> List<Captain> {
   Captain.all.sorted_by(captain => -earnings(seen, captain).total())
 }
 
-// Returns the captains with the most postage. There are several after a tie.
+// Returns the captains with the highest total. There are several after a tie.
 pub fn leaders(seen: Outlook) -> List<Captain> {
   claim every captain: Captain {
     result.has(captain) == every other: Captain { total_of(seen, other) <= total_of(seen, captain) }

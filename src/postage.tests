@@ -1,5 +1,6 @@
 import ./mail { Kind, Place }
 import ./voyage { Voyage }
+import ./wager { SeenWager }
 
 fn seeing(letters: [Letter?]) -> Outlook { Outlook { ..Voyage.new(0).outlook(:you), letters } }
 
@@ -27,4 +28,16 @@ test "captains who tie share the lead" {
 
 test "captains who tie are ranked in the order of their turns" {
   expect ranking(seeing([mail(:cruz, :bill, :destination(:ada))])) == [:ada, :cruz, :you, :bo]
+}
+
+test "wagers count toward the ranking and the winners" {
+  seen = Outlook {
+    ..seeing([mail(:cruz, :bill, :destination(:ada))]),
+    wagers: [
+      SeenWager { maker: :you, rival: :ada, week: 1, port: :lima, payout: -2 },
+      SeenWager { maker: :bo, rival: :ada, week: 9, port: :tahiti, payout: 4 },
+    ],
+  }
+
+  expect ranking(seen) == [:bo, :ada, :cruz, :you] and leaders(seen) == [:bo]
 }

@@ -143,14 +143,14 @@ test "the voyage ends with every route revealed and the postage totaled" {
   screen = game.play_to_the_end()
   expect screen.contains("Y3 A2 B4 C2")
   expect screen.lines()[12..] == [
-    "─ Every route revealed ─────────────────────────────────  wrote carried   total",
-    " * Cruz   Manila   > Honolulu > Monterey > Acapulco         33d     10d     43d",
+    "─ Every route revealed ───────────────────────────── wrote carried wagers total",
+    " * Cruz   Manila   > Honolulu > Monterey > Acapulco    33d     10d     0d   43d",
     "          -          -          5+5d       -",
-    "   Ada    Monterey > Honolulu > Manila   > Sydney           15d     24d     39d",
+    "   Ada    Monterey > Honolulu > Manila   > Sydney      15d     24d     0d   39d",
     "          5+5d       -          5+4d       5d",
-    "   You    Lima     > Acapulco > Honolulu > Manila           10d     28d     38d",
+    "   You    Lima     > Acapulco > Honolulu > Manila      10d     28d     0d   38d",
     "          3+4+5d     4d         5d         4+3d",
-    "   Bo     Rapa Nui > Sydney   > Manila   > Honolulu         19d     15d     34d",
+    "   Bo     Rapa Nui > Sydney   > Manila   > Honolulu    19d     15d     0d   34d",
     "          -          5+5d       5d         -",
     "   6 letters left in the barrel, for the next ship.",
     " Voyage 7 is over. Cruz wins, with 43d.",
@@ -192,7 +192,7 @@ test "any moves can be typed, and end with the right ranking, totals and winners
     (wrote, carried) = game.purse(captain)
     is_winner = wrote + carried == best
     ports = List.filled_by(4, leg => routes[Int(captain)].port(leg).title).join(" > ")
-    row = "{captain.title} {ports} {wrote}d {carried}d {wrote + carried}d"
+    row = "{captain.title} {ports} {wrote}d {carried}d 0d {wrote + carried}d"
     expect lines[13 + 2 * place].words().list().join(" ") == if is_winner { "* {row}" } else { row }
     expect lines[2 + Int(captain)].contains(
       "{captain.title.pad_end(5)}{"{wrote + carried}d".pad_start(4)}"

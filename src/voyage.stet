@@ -111,6 +111,11 @@ spec fn place_after(letter: Letter, id: Int, mover: Captain, move: Move, next_po
   }
 }
 
+// What README.md says that a wager wins or costs, without the code's constants.
+spec fn worth(wager: Wager, routes: Routes) -> Int {
+  if wager.port == routes[Int(wager.rival)].port(3) { 13 - wager.week } else { -2 }
+}
+
 // The barrel starts full, so that there's something to take, and to learn from, on the first turn.
 pub fn Voyage.new(seed: u64) -> Voyage {
   // Nothing has been carried, paid, seen or wagered before the first turn.
@@ -146,15 +151,18 @@ pub fn Voyage.outlook(self, captain: Captain) -> Outlook {
   claim result.barrel_count() == count_written(@letters, captain, :barrel)
   claim result.hold_count(captain) == count_held(@letters, captain)
 
-  // Everyone sees who made each wager, on whom and when. Only its maker sees the port.
+  // Everyone sees who made each wager, on whom and when. Until the end, only its maker sees the
+  // port, and it pays nothing. Then it's settled against the fourth port of the real route.
   claim result.wagers.size == @wagers.size
   claim every at, made in @wagers {
-    result.wagers[at] == SeenWager {
-      maker: made.maker,
-      rival: made.rival,
-      week: made.week,
-      port: if made.maker == captain { some(made.port) } else { none },
-    }
+    (shown, is_over) = (result.wagers[at], @turns_taken == turn_count)
+    (shown.maker, shown.rival, shown.week) == (made.maker, made.rival, made.week)
+      and shown.port == (if is_over or made.maker == captain { some(made.port) } else { none })
+      and if is_over {
+        shown.payout is some(pence) and pence == worth(made, @routes)
+      } else {
+        shown.payout is none
+      }
   }
 
   Outlook {
@@ -163,12 +171,16 @@ pub fn Voyage.outlook(self, captain: Captain) -> Outlook {
     letters: @letters.map(letter => as_seen_by(captain, letter)),
     wakes: @wakes,
     turns_taken: @turns_taken,
-    wagers: @wagers.map(wager => wager.sealed(captain)),
+    wagers: @wagers.map(wager => if @turns_taken == turn_count {
+      wager.settled(@routes[Int(wager.rival)].home())
+    } else {
+      wager.sealed(captain)
+    }),
   }
 }
 
-// Rivals' routes, the letters in their hands and the luck to come make no difference to what a
-// captain sees.
+// Rivals' routes, the letters in their hands, the ports in their wagers and the luck to come make
+// no difference to what a captain sees, apart from the wagers that are opened at the end.
 pub proof fn secrets_stay_hidden(a: Voyage, b: Voyage, captain: Captain) {
   require a.routes[Int(captain)] == b.routes[Int(captain)]
   require a.wakes == b.wakes and a.turns_taken == b.turns_taken
@@ -177,7 +189,14 @@ pub proof fn secrets_stay_hidden(a: Voyage, b: Voyage, captain: Captain) {
     letter == b.letters[id] or (is_secret(letter, captain) and is_secret(b.letters[id], captain))
   }
 
-  claim a.outlook(captain) == b.outlook(captain)
+  require a.wagers.size == b.wagers.size
+  require every at, made in a.wagers {
+    made == Wager { ..b.wagers[at], port: made.port }
+      and if made.maker == captain { made.port == b.wagers[at].port }
+  }
+
+  claim if a.turns_taken < turn_count { a.outlook(captain) == b.outlook(captain) }
+  claim Outlook { ..a.outlook(captain), wagers: [] } == Outlook { ..b.outlook(captain), wagers: [] }
 }
 
 // Nobody who watches a ship is ever told that it won't call at a port that's really ahead of it.
@@ -188,16 +207,26 @@ pub proof fn guesses_never_mislead(game: Voyage, watcher: Captain, ship: Captain
     > 0
 }
 
-// Whoever adds it up, a captain's total is the postage on the delivered letters that they wrote or
-// carried.
+// Whoever adds it up, a captain's postage is that on the delivered letters that they wrote or
+// carried. Their total adds each of their own wagers once, when the voyage is over and no sooner.
 pub proof fn totals_are_true(game: Voyage, viewer: Captain, captain: Captain) {
-  claim postage.earnings(game.outlook(viewer), captain).total() == game.letters.sum(letter => {
+  spec earned = postage.earnings(game.outlook(viewer), captain)
+  claim earned.postage() == game.letters.sum(letter => {
     if letter.place is :destination(carrier) and (carrier == captain or letter.writer == captain) {
       letter.kind.postage
     } else {
       0
     }
   })
+
+  claim earned.total()
+    == earned.postage() + game.wagers.sum(made => {
+      if game.turns_taken == turn_count and made.maker == captain {
+        worth(made, game.routes)
+      } else {
+        0
+      }
+    })
 }
 
 spec fn is_secret(letter: Letter, from: Captain) -> Bool {

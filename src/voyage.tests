@@ -190,12 +190,33 @@ test "everyone sees who wagered on whom and when, but only the maker sees the po
   expect game.outlook(:ada).wagers == [SeenWager { ..sealed, port: :chiloe }]
 }
 
-// Every pickup ends in a delivery, so a purser who pays at each pickup should reach the same
-// totals.
-test "any voyage ends with the postage that a purser would have paid" (seed: u64, luck: u64) {
+test "at the end, a right wager wins 13d less its week, and a wrong one costs 2d" {
+  (week, port, pence) = each((1, Port.chiloe, 12), (12, Port.chiloe, 1), (5, Port.lima, -2))
+  var game = voyage_with([])
+  for now in 1..=12 {
+    if now == week { game.wager(:you, :bo, port) }
+    expect postage.earnings(game.outlook(:you), :you).total() == 0
+    game.play_week(:wait)
+  }
+
+  seen = game.outlook(each(Captain.all))
+  expect seen.wagers == [SeenWager { maker: :you, rival: :bo, week, port, payout: pence }]
+  expect Captain.all.map(captain => postage.earnings(seen, captain).total()) == [pence, 0, 0, 0]
+}
+
+// Every pickup ends in a delivery, so a purser who pays at each pickup and wager should reach the
+// same totals.
+test "any voyage ends with the totals that a purser would have paid" (seed: u64, luck: u64) {
   var game = Voyage.new(seed), rng = random.new(luck), purses = [0; 4]
   for turn in 0..48 {
     captain = Captain.all[turn % 4]
+    rival = Captain.all[rng.below(4)]
+    if rules.wager_refusal(game.outlook(captain), rival) is none {
+      leg = rng.below(4)
+      game.wager(captain, rival, game.routes[Int(rival)].port(leg))
+      purses[Int(captain)] += if leg == 3 { 12 - turn / 4 } else { -2 }
+    }
+
     moves = rules.allowed_moves(game.outlook(captain))
     move = rng.choice(moves) else panic("there's no move")
     if move is :pick_up(id) {

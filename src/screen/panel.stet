@@ -19,11 +19,11 @@ pub fn draw_captains(edit frame: Frame, seen: Outlook) {
   for captain in Captain.all {
     row = 2 + Int(captain)
     if seen.turn() == captain { frame.put(left, row, ">", ink.strong_tint(captain)) }
-    total = "{postage.earnings(seen, captain).total()}d"
+    pence = "{postage.earnings(seen, captain).postage()}d"
     frame.put(
       left + 1,
       row,
-      "{captain.title.pad_end(5)}{total.pad_start(4)}",
+      "{captain.title.pad_end(5)}{pence.pad_start(4)}",
       ink.strong_tint(captain),
     )
 

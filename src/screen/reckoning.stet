@@ -1,4 +1,4 @@
-// The lower half of the board once the voyage is over: every route, and the postage.
+// The lower half of the board once the voyage is over: every route, and the totals.
 import extra/tui { Frame }
 import ../chart { Port, route_length }
 import ../mail { Captain }
@@ -10,11 +10,11 @@ import ./ink
 const top = 12
 const route_column = 10
 const leg_width = 11
-const totals_column = 56
+const totals_column = 52
 
 pub fn draw(edit frame: Frame, seen: Outlook, routes: Routes) {
   ink.heading(edit frame, 0, top, ink.board_columns, "Every route revealed")
-  frame.put(totals_column, top, "  wrote carried   total ", ink.strong)
+  frame.put(totals_column, top, " wrote carried wagers total ", ink.strong)
 
   leaders = postage.leaders(seen)
   for place, captain in postage.ranking(seen) {
@@ -30,9 +30,11 @@ pub fn draw(edit frame: Frame, seen: Outlook, routes: Routes) {
     }
 
     earned = postage.earnings(seen, captain)
-    for at, pence in [earned.as_writer, earned.as_carrier, earned.total()] {
-      frame.put(totals_column + 8 * at, row, "{pence}d".pad_start(7), style)
-    }
+    figures = "{earned.as_writer}d".pad_start(6)
+      + "{earned.as_carrier}d".pad_start(8)
+      + signed(earned.from_wagers).pad_start(7)
+      + "{earned.total()}d".pad_start(6)
+    frame.put(totals_column, row, figures, style)
   }
 
   stranded = seen.letters_in(:barrel).size
@@ -42,6 +44,10 @@ pub fn draw(edit frame: Frame, seen: Outlook, routes: Routes) {
     "{stranded.with_noun("letter", "letters")} left in the barrel, for the next ship.",
     ink.faint,
   )
+}
+
+fn signed(pence: Int) -> Text {
+  if pence > 0 { "+{pence}d" } else { "{pence}d" }
 }
 
 // Lists the postage of each letter that the carrier delivered to this port.
