@@ -1,6 +1,7 @@
 // A voyage as the player takes part in it. This module knows nothing about the screen.
 part proofs/app
 
+import ./chart { Port }
 import ./logbook
 import ./mail { Captain, LetterId, captain_count }
 import ./outlook { Outlook }
@@ -11,30 +12,39 @@ import ./voyage { Routes, Voyage }
 // What has the keyboard. The voyage only moves on at the board.
 pub type Mode = rules | board | confirming_quit
 
+// A wager that the player is still filling in.
+pub data Slip { rival: Captain? = none, port: Port? = none }
+
 pub type App {
   pub readonly seed: u64,
   voyage: Voyage,
   pub readonly log: List<logbook.Entry> = [],
-  // Why the player's last move was refused, if it was.
+  // Why the player's last move or wager was refused, if it was.
   pub readonly refusal: rules.Refusal? = none,
   // A letter that the player has chosen to drop, once they say which one to take back.
   pub readonly swapping_in: LetterId? = none,
+  pub readonly slip: Slip? = none,
   pub mode: Mode = :rules,
   pub shows_guesses: Bool = false,
   // The row that the logbook is scrolled back to, or none if it follows the newest entry.
   pub log_top: Size? = none,
 }
-  // The voyage changes only by a move, and each move gets one entry in the logbook. That's made
-  // from the move and what the player saw, and nothing else.
+  // The voyage changes only by a move or a wager, and each gets one entry in the logbook. That's
+  // made from the move and what the player saw, and nothing else.
   claim every method except [start_next_voyage] {
     (was, now) = ((old @voyage).outlook(:you), @voyage.outlook(:you))
     if @log.size == (old @log).size {
       @log == old @log and identical(@voyage, old @voyage)
     } else {
-      @log.last() is some(last)
-        and @log == old @log + [logbook.entry(last.captain, last.move, was, now)]
-        and identical(@voyage, after_move(old @voyage, last.captain, last.move))
-        and now.turns_taken == was.turns_taken + 1
+      @log.last() is some(last) and match last.deed {
+        :move(move) => @log == old @log + [logbook.entry(last.captain, move, was, now)]
+          and identical(@voyage, after_move(old @voyage, last.captain, move))
+          and now.turns_taken == was.turns_taken + 1
+        :wager(ship) => @log == old @log + [logbook.wager_entry(now)]
+          and now.wagers.size == was.wagers.size + 1
+          and @voyage.outlook(last.captain).wagers[was.wagers.size].port is some(port)
+          and identical(@voyage, after_wager(old @voyage, last.captain, ship, port))
+      }
     }
   }
 
@@ -64,8 +74,9 @@ pub fn App.start_next_voyage(edit self) {
 
 // A ship that sails is away until its next turn.
 pub fn App.ships_away(self) -> List<Captain> {
-  @log.last_items(captain_count - 1)
-    .filter(entry => entry.move is :sail)
+  moves = @log.filter(entry => entry.deed is :move(_))
+  moves.last_items(captain_count - 1)
+    .filter(entry => entry.deed is :move(:sail))
     .map(entry => entry.captain)
 }
 
@@ -98,6 +109,42 @@ pub fn App.choose_from_barrel(edit self, id: LetterId) {
 }
 
 pub fn App.cancel(edit self) { (@refusal, @swapping_in) = (none, none) }
+
+// Abandons any half-chosen swap.
+pub fn App.open_slip(edit self) {
+  @cancel()
+  @refusal = rules.turn_refusal(@seen())
+  if @refusal is none { @slip = Slip {} }
+}
+
+// A rival who can't be wagered on is refused at once. They still replace the last pick, so that
+// Enter can't then seal a wager on someone else.
+pub fn App.pick_rival(edit self, ship: Captain) {
+  if edit @slip is some(slip) {
+    slip.rival = ship
+    @refusal = rules.wager_refusal(@seen(), ship)
+  }
+}
+
+pub fn App.pick_port(edit self, port: Port) {
+  if edit @slip is some(slip) { slip.port = port }
+}
+
+pub fn App.close_slip(edit self) { (@refusal, @slip) = (none, none) }
+
+// Makes the wager that's on the slip, if both its rival and its port have been picked.
+pub fn App.seal_slip(edit self) {
+  claim if old @slip is some(Slip { rival: some(ship), port: some(port) }) {
+    identical(@voyage, after_wager(old @voyage, :you, ship, port))
+  } else {
+    identical(self, old self)
+  }
+
+  some(Slip { rival: some(ship), port: some(port) }) = @slip else return
+  @cancel()
+  @wager(:you, ship, port) catch reason { @refusal = reason }
+  if @refusal is none { @slip = none }
+}
 
 // Returns the computer captain whose turn it is, if it's one of theirs.
 pub fn App.rival_to_move(self) -> Captain? {
@@ -142,11 +189,24 @@ fn App.play(edit self, captain: Captain, move: Move) {
   if captain is :you { @log_top = none }
 }
 
+fn App.wager(edit self, maker: Captain, ship: Captain, port: Port) {
+  @voyage.wager(maker, ship, port)
+  @log.push(logbook.wager_entry(@seen()))
+  if maker is :you { @log_top = none }
+}
+
 // Returns the voyage after a move, which is the same one if that's refused. It's for claims, which
 // can't edit.
 fn after_move(voyage: Voyage, captain: Captain, move: Move) -> Voyage {
   var next = copy voyage
   next.play(captain, move) catch _ {}
+  next
+}
+
+// The same, for a wager.
+fn after_wager(voyage: Voyage, maker: Captain, ship: Captain, port: Port) -> Voyage {
+  var next = copy voyage
+  next.wager(maker, ship, port) catch _ {}
   next
 }
 

@@ -1,14 +1,17 @@
-// Puts moves into words. It works from what the player can see, so it can't tell them too much.
+// Puts moves and wagers into words. It works from what the player can see, so it can't tell them
+// too much.
 import ./mail { Captain, Letter, LetterId }
 import ./outlook { Outlook, Week }
 import ./rules { Move }
 
+pub type Deed = move(Move) | wager(rival: Captain)
+
 // A swap's text has two lines.
-pub data Entry { captain: Captain, week: Week, move: Move, text: Text }
+pub data Entry { captain: Captain, week: Week, deed: Deed, text: Text }
 
 // `before` and `after` are what the player saw on each side of the move.
 pub fn entry(captain: Captain, move: Move, before: Outlook, after: Outlook) -> Entry {
-  deed = match move {
+  words = match move {
     :drop(id) => "left a {describe(moved(after, id))}"
     :swap(dropped, withdrawn) => "swapped in a {describe(moved(after, dropped))}\n"
       + "and took back a {describe(moved(before, withdrawn))}"
@@ -17,7 +20,15 @@ pub fn entry(captain: Captain, move: Move, before: Outlook, after: Outlook) -> E
     :wait => "waited"
   }
 
-  Entry { captain, week: before.week(), move, text: "{captain.title} {deed}" }
+  Entry { captain, week: before.week(), deed: :move(move), text: "{captain.title} {words}" }
+}
+
+// `after` is what the player saw just after the wager was made.
+pub fn wager_entry(after: Outlook) -> Entry {
+  made = after.wagers.last() else panic("a wager has just been made")
+  named = if made.port is some(port) { ": {port.title}" } else { "" }
+  text = "{made.maker.title} wagered on {possessive(made.rival)} home{named}"
+  Entry { captain: made.maker, week: made.week, deed: :wager(made.rival), text }
 }
 
 fn moved(seen: Outlook, id: LetterId) -> Letter {

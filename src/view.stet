@@ -2,7 +2,8 @@
 import extra/term_ui as ui
 import extra/tui { Frame, Key, Run, Style }
 import ./app { App, look_alike }
-import ./chart { route_length }
+import ./chart { Port, route_length }
+import ./mail { Captain }
 import ./outlook { Outlook }
 import ./rules
 import ./screen/cards
@@ -11,6 +12,7 @@ import ./screen/panel
 import ./screen/reckoning
 import ./screen/rules_page
 import ./screen/sea
+import ./screen/slip
 
 // Long enough to follow each computer captain's move.
 const rival_pause = 900ms
@@ -76,6 +78,25 @@ fn scroll_log(edit app: App, rows_down: Int) {
 fn is_lookout_shown(app: App) -> Bool { app.shows_guesses and app.seen().turn() is not none }
 
 fn handle_voyage_keys(edit app: App) {
+  if app.slip is none { handle_move_keys(edit app) } else { handle_slip_keys(edit app) }
+  if ui.is_pressed(:char('l')) { app.shows_guesses = not app.shows_guesses }
+  if ui.is_pressed(:char('?')) { app.mode = :rules }
+}
+
+fn handle_slip_keys(edit app: App) {
+  for (key, rival) in slip.rival_keys {
+    if ui.is_pressed(:char(key)) { app.pick_rival(rival) }
+  }
+
+  for port in Port.all {
+    if ui.is_pressed(:char(slip.port_key(port))) { app.pick_port(port) }
+  }
+
+  if ui.is_pressed(:enter) { app.seal_slip() }
+  if ui.is_pressed(:escape) { app.close_slip() }
+}
+
+fn handle_move_keys(edit app: App) {
   seen = app.seen()
   for slot in cards.hand_slots(seen) {
     if slot.card is some((id, _)) and ui.is_pressed(:char(slot.key)) { app.choose_from_hand(id) }
@@ -87,8 +108,7 @@ fn handle_voyage_keys(edit app: App) {
 
   if ui.is_pressed(:char('s')) { app.attempt(:sail) }
   if ui.is_pressed(:char('w')) { app.attempt(:wait) }
-  if ui.is_pressed(:char('l')) { app.shows_guesses = not app.shows_guesses }
-  if ui.is_pressed(:char('?')) { app.mode = :rules }
+  if ui.is_pressed(:char('p')) { app.open_slip() }
   if ui.is_pressed(:escape) { app.cancel() }
 }
 
@@ -137,7 +157,13 @@ fn draw_board(edit frame: Frame, app: App) {
     reckoning.draw(edit frame, seen, routes)
   } else {
     sea.draw(edit frame, seen, app.ships_away())
-    cards.draw(edit frame, seen, app.swapping_in)
+    if app.slip is some(picks) {
+      slip.draw(edit frame, seen, picks)
+    } else {
+      cards.draw(edit frame, seen, app.swapping_in)
+    }
+
+    slip.draw_own_wagers(edit frame, seen)
   }
 
   frame.put_row(1, prompt_row, [prompt(app)])
@@ -171,8 +197,12 @@ fn prompt(app: App) -> Run {
 
   text: Text = if captain is not :you {
     "{captain.title} is looking through the barrel..."
+  } else if app.slip is some(picks) {
+    slip.prompt(picks)
   } else if app.swapping_in is not none {
     "You have two letters in the barrel already. Which will you take back?"
+  } else if Captain.all.any(rival => rules.wager_refusal(seen, rival) is none) {
+    "Your turn. Drop a letter, pick one up, or sail. To wager first, press p."
   } else {
     "Your turn. Drop a letter, pick one up, or sail."
   }
@@ -188,7 +218,9 @@ fn key_hints(app: App) -> List<(Text, Text)> {
   seen = app.seen()
   captain = seen.turn() else return [("n", "new voyage"), ("q", "quit")]
   var hints = List<(Text, Text)>()
-  if captain is :you {
+  if app.slip is not none {
+    hints += [("a-c", "rival"), ("1-0", "port"), ("Enter", "seal"), ("Esc", "leave")]
+  } else if captain is :you {
     hints += [("1-5", "drop"), ("c-h", "take")]
     if rules.refusal(seen, :sail) is none { hints.push(("s", "sail to {seen.next_port().title}")) }
     hints.push(("w", "wait"))

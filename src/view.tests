@@ -5,6 +5,7 @@ import ./chart { Port }
 import ./guess
 import ./mail { Captain, Letter, Place }
 import ./rival
+import ./wager { SeenWager }
 
 type Sitting { app: App, session: ui.Session }
 
@@ -163,7 +164,7 @@ test "the voyage ends with every route revealed and the postage totaled" {
 fn Sitting.purse(self, captain: Captain) -> (Int, Int) {
   var wrote = 0, carried = 0
   for entry in @app.log {
-    :pick_up(id) = entry.move else continue
+    :move(:pick_up(id)) = entry.deed else continue
     letter = @app.seen().letter(id) else panic("a letter that's picked up is face up")
     if letter.writer == captain { wrote += letter.kind.postage }
     if entry.captain == captain { carried += letter.kind.postage }
@@ -181,7 +182,7 @@ test "any moves can be typed, and end with the right ranking, totals and winners
     seen = game.app.seen()
     move = rng.choice(rules.allowed_moves(seen)) else panic("there's no move")
     _ = game.press(keys_for(seen, move) + " ")
-    expect game.app.log[4 * week].move == move
+    expect game.app.log[4 * week].deed == :move(move)
   }
 
   lines = game.screen().lines().map(line => "{line}")
@@ -314,6 +315,9 @@ test "whatever is pressed, the board shows each of your letters and all of the b
     expect screen.contains("revealed") == (seen.turn() is none)
     if game.app.mode is :rules or seen.turn() is none { continue }
 
+    expect screen.contains("Wager slip") == (game.app.slip is not none)
+    if game.app.slip is not none { continue }
+
     cards_drawn = screen.count("d│") + screen.count("d║")
     expect cards_drawn
       == [Place.hand, :barrel, :hold(:you)].sum(place => seen.letters_in(place).size)
@@ -434,7 +438,9 @@ fn marks_at(screen: Str, port: Port) -> Text {
 
 // Returns a ship's mark at a port on your turn, going by the logbook and its real route.
 fn Sitting.true_mark(self, ship: Captain, port: Port) -> Text {
-  moves = @app.log.filter(entry => entry.captain == ship).map(entry => entry.move)
+  moves = @app.log
+    .filter(entry => entry.captain == ship)
+    .filter_map(entry => if entry.deed is :move(move) { some(move) } else { none })
   sailings = moves.count(move => move is :sail)
   leg = outlook_of(@app, ship).route.leg_to(port, from: 0) else return ""
   initial = ship.title[..1]
@@ -476,6 +482,108 @@ test "the opening board gives nothing away about rivals' routes" (seed: u64) {
     screen.lines()[1..11].map(line => line.char_list()[..42].map(c => "{c}").join("")).join("")
   for name in Port.all.map(port => port.title) + [`\A/~\B/~\C/`] { map = map.replace(name, "") }
   expect not map.bytes.any(byte => byte.is_letter() and byte != 'Y')
+}
+
+test "the slip shows the choices and the stakes, and leaves the chart in view" {
+  var game = Sitting.new()
+  board = game.press("pb8\r" + "w ".repeat(5))
+  screen = game.press("pa7")
+  expect screen.lines()[..12] == board.lines()[..12]
+  expect screen.lines()[12..] == [
+    "─ Wager slip ────────────────────────────────────────── Your wagers: Bo Manila ─",
+    "",
+    "  Rival >[a] Ada                 [b] Bo (sealed)         [c] Cruz",
+    "",
+    "  Home   [1] Acapulco  [2] Panama    [3] Lima      [4] Chiloe    [5] Rapa Nui",
+    "         [6] Tahiti   >[7] Sydney    [8] Manila    [9] Honolulu  [0] Monterey",
+    "",
+    "  A wager made in week 6 wins 7d if it's right, and costs 2d if it's wrong.",
+    "  It's final, and it doesn't use your turn.",
+    "",
+    " Press Enter to wager that Ada's home is Sydney.",
+    " a-c rival  1-0 port  Enter seal  Esc leave  l lookout  ? rules  q quit",
+  ]
+}
+
+test "any wager can be typed, in either order and after a change of mind" {
+  (ship, at) = (each(0..3), each(0..10))
+  (letter, digit) = (Char("abc"[ship]), (at + 1) % 10)
+  (named, port) = (Captain.all[ship + 1], Port.all[at])
+  var game = Sitting.new()
+  screen = game.press(each("p{letter}{digit}\r", "pb4{digit}{letter}\r"))
+  expect game.app.seen().wagers == [SeenWager { maker: :you, rival: named, week: 1, port }]
+  expect log_window(screen)[1] == "You wagered on {named.title}'s home: {port.title}"
+  expect screen.contains("Your turn.") and screen.contains("In the barrel")
+}
+
+test "a slip that's unfinished or abandoned seals nothing, and no key makes a move" {
+  var game = Sitting.new()
+  board = game.screen()
+  expect game.press("pc\r").contains("Pick a port.")
+  expect game.press("3sw{escape}") == board
+  expect game.press("p3\r").contains("Pick a rival.")
+  expect game.press("12345abcdefghswpn {escape}") == board
+  expect game.app.log.is_empty() and game.app.seen() == App.new(7).seen()
+}
+
+test "p abandons a half-chosen swap" {
+  var game = Sitting.new()
+  board = game.screen()
+  expect game.press("3p").contains("Wager slip") and game.press(escape) == board
+}
+
+test "the slip only opens on your turn" {
+  var game = Sitting.new()
+  expect game.press("wp").contains("It isn't your turn.") and game.app.slip is none
+}
+
+test "the slip keeps its choices while you look at the evidence or the rules, or nearly quit" {
+  var game = Sitting.new()
+  screen = game.press("w w pa7")
+  (away, back) = each((up, down), ("l", "l"), ("?", "\r"), ("?", escape), ("q", "n"), ("q", escape))
+  expect game.press(away) != screen and game.press(back) == screen
+}
+
+test "a port that's ruled out is accepted, and a second wager on that rival is refused" {
+  var game = Sitting.new()
+  _ = game.press("w ".repeat(4))
+  expect game.app.seen().wake(:ada).calls.has(:monterey)
+  expect game.press("pa0\r").contains("Your wagers: Ada Monterey")
+  _ = game.press("w pb")
+  wagers = game.app.seen().wagers
+  for key in ["a", "7", "\r"] {
+    expect game.press(key).contains("already wagered on that rival")
+  }
+
+  expect game.press(escape).contains("Your turn.") and game.app.seen().wagers == wagers
+  expect game.press("w ".repeat(7)).lines()[19].ends_with("5d      0d    -2d    3d")
+}
+
+test "your wagers stay in view, whoever's turn it is" {
+  var game = Sitting.new()
+  expect game.screen().contains("press p")
+  expect not game.press("pa9\rpb5\rpc1\r").contains("press p")
+  for key in ("lp{escape}" + "w ".repeat(11) + "w").chars {
+    expect game.press("{key}").contains("─ Your wagers: Ada Honolulu, Bo Rapa Nui, Cruz Acapulco ─")
+  }
+}
+
+test "a wager returns the logbook to its newest entry" {
+  var game = Sitting.new()
+  scrolled = log_window(game.press("w w " + up.repeat(3)))
+  expect log_window(game.press("pa\r7")) == scrolled
+  expect log_window(game.press("\r"))[3..] == ["── Week 3 ──", "You wagered on Ada's home: Sydney"]
+}
+
+test "wagers don't bring a ship back from its port" {
+  var game = Sitting.new()
+  expect marks_at(game.press("w ".repeat(7)), :rapa_nui) == "B"
+  expect marks_at(game.press("pa1\rpb1\rpc1\r"), :rapa_nui) == "B"
+}
+
+test "q asks first once you've made a wager" {
+  var game = Sitting.new()
+  expect game.press("pa1\rq").contains("Abandon this voyage?")
 }
 
 // Two games that differ only in the seed, and in rivals' routes and hands.

@@ -55,12 +55,58 @@ pub fn cancel_keeps_secrets(edit a: App, edit b: App) -> ProofOnly<Bool> {
   proof_only(if were_alike { look_alike(a, b) })
 }
 
+pub fn open_slip_keeps_secrets(edit a: App, edit b: App) -> ProofOnly<Bool> {
+  claim result
+
+  spec were_alike = look_alike(a, b)
+  a.open_slip()
+  b.open_slip()
+  proof_only(if were_alike { look_alike(a, b) })
+}
+
+pub fn pick_rival_keeps_secrets(edit a: App, edit b: App, ship: Captain) -> ProofOnly<Bool> {
+  claim result
+
+  spec were_alike = look_alike(a, b)
+  a.pick_rival(ship)
+  b.pick_rival(ship)
+  proof_only(if were_alike { look_alike(a, b) })
+}
+
+pub fn pick_port_keeps_secrets(edit a: App, edit b: App, port: Port) -> ProofOnly<Bool> {
+  claim result
+
+  spec were_alike = look_alike(a, b)
+  a.pick_port(port)
+  b.pick_port(port)
+  proof_only(if were_alike { look_alike(a, b) })
+}
+
+pub fn close_slip_keeps_secrets(edit a: App, edit b: App) -> ProofOnly<Bool> {
+  claim result
+
+  spec were_alike = look_alike(a, b)
+  a.close_slip()
+  b.close_slip()
+  proof_only(if were_alike { look_alike(a, b) })
+}
+
+// This holds even if the wager is right in one game and wrong in the other.
+pub fn seal_slip_keeps_secrets(edit a: App, edit b: App) -> ProofOnly<Bool> {
+  claim result
+
+  spec were_alike = look_alike(a, b)
+  a.seal_slip()
+  b.seal_slip()
+  proof_only(if were_alike { look_alike(a, b) })
+}
+
 pub fn move_rival_keeps_secrets(edit a: App, edit b: App) -> ProofOnly<Bool> {
   claim result
 
   spec were_alike = look_alike(a, b)
   a.move_rival()
   b.move_rival()
-  is_same_move = a.log.last()?.move == b.log.last()?.move
-  proof_only(if were_alike and is_same_move and a.seen() == b.seen() { look_alike(a, b) })
+  is_same_deed = a.log.last()?.deed == b.log.last()?.deed
+  proof_only(if were_alike and is_same_deed and a.seen() == b.seen() { look_alike(a, b) })
 }
