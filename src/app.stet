@@ -26,6 +26,8 @@ pub type App {
   pub readonly slip: Slip? = none,
   pub mode: Mode = :rules,
   pub shows_guesses: Bool = false,
+  // Once the voyage is over, whether the settled wagers are shown in place of the totals.
+  pub shows_wagers: Bool = false,
   // The row that the logbook is scrolled back to, or none if it follows the newest entry.
   pub log_top: Size? = none,
 }

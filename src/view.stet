@@ -64,6 +64,7 @@ fn handle_keys(edit app: App) {
   if ui.is_pressed(:down) { scroll_log(edit app, 1) }
   if app.revealed_routes() is not none {
     if ui.is_pressed(:char('n')) { app.start_next_voyage() }
+    if ui.is_pressed(:char('p')) { app.shows_wagers = not app.shows_wagers }
   } else {
     handle_voyage_keys(edit app)
     if app.rival_to_move() is not none { pace_rivals(edit app) }
@@ -154,7 +155,11 @@ fn draw_board(edit frame: Frame, app: App) {
 
   if app.revealed_routes() is some(routes) {
     sea.draw_revealed(edit frame, routes)
-    reckoning.draw(edit frame, seen, routes)
+    if app.shows_wagers {
+      reckoning.draw_wagers(edit frame, seen)
+    } else {
+      reckoning.draw(edit frame, seen, routes)
+    }
   } else {
     sea.draw(edit frame, seen, app.ships_away())
     if app.slip is some(picks) {
@@ -216,7 +221,11 @@ fn key_hints(app: App) -> List<(Text, Text)> {
   if app.swapping_in is not none { return [("a b", "take back"), ("Esc", "cancel")] }
 
   seen = app.seen()
-  captain = seen.turn() else return [("n", "new voyage"), ("q", "quit")]
+  captain = seen.turn() else return [
+    ("p", if app.shows_wagers { "totals" } else { "wagers" }),
+    ("n", "new voyage"),
+    ("q", "quit"),
+  ]
   var hints = List<(Text, Text)>()
   if app.slip is not none {
     hints += [("a-c", "rival"), ("1-0", "port"), ("Enter", "seal"), ("Esc", "leave")]

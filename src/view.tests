@@ -155,7 +155,7 @@ test "the voyage ends with every route revealed and the postage totaled" {
     "          -          5+5d       5d         -",
     "   6 letters left in the barrel, for the next ship.",
     " Voyage 7 is over. Cruz wins, with 43d.",
-    " n new voyage  q quit",
+    " p wagers  n new voyage  q quit",
   ]
 }
 
@@ -312,7 +312,8 @@ test "whatever is pressed, the board shows each of your letters and all of the b
     if game.session.has_quit() { break }
 
     seen = game.app.seen()
-    expect screen.contains("revealed") == (seen.turn() is none)
+    expect screen.contains("revealed") == (seen.turn() is none and not game.app.shows_wagers)
+    expect screen.contains("settled") == (seen.turn() is none and game.app.shows_wagers)
     if game.app.mode is :rules or seen.turn() is none { continue }
 
     expect screen.contains("Wager slip") == (game.app.slip is not none)
@@ -584,6 +585,27 @@ test "wagers don't bring a ship back from its port" {
 test "q asks first once you've made a wager" {
   var game = Sitting.new()
   expect game.press("pa1\rq").contains("Abandon this voyage?")
+}
+
+// Reads the settled wagers off their page, in order, and turns back to the totals.
+fn Sitting.read_wagers(edit self) -> List<Text> {
+  (totals, page) = (@screen(), @press("p"))
+  expect page.contains("Every wager settled") and @press("p") == totals
+  List
+    .filled_by(12, at => cells(page, 40 * (at / 6), 14 + at % 6, 40).words().list().join(" "))
+    .filter(line => not line.is_empty())
+}
+
+test "a total can be negative, and the next voyage starts with no wagers" {
+  var game = Sitting.new(2)
+  screen = game.press("pa3\rpb3\rpc3\r" + "w ".repeat(12))
+  expect screen.lines()[19].starts_with("   You") and screen.lines()[19].ends_with("-6d   -6d")
+  expect game.read_wagers()[..3]
+    == ["1 You Ada Lima -2d", "1 You Bo Lima -2d", "1 You Cruz Lima -2d"]
+
+  expect not game.press("p{up}n").contains("Your wagers") and game.app.seen().wagers.is_empty()
+  expect game.press("pa1\rpb2\rpc3\r").contains("Your wagers: Ada Acapulco, Bo Panama, Cruz Lima")
+  expect game.press("w ".repeat(12)).contains("Every route revealed")
 }
 
 // Two games that differ only in the seed, and in rivals' routes and hands.

@@ -1,4 +1,4 @@
-// The lower half of the board once the voyage is over: every route, and the totals.
+// The lower half of the board once the voyage is over: every route and total, or every wager.
 import extra/tui { Frame }
 import ../chart { Port, route_length }
 import ../mail { Captain }
@@ -11,6 +11,10 @@ const top = 12
 const route_column = 10
 const leg_width = 11
 const totals_column = 52
+
+// Two columns of these hold the twelve wagers that a voyage can have.
+const wager_rows = 6
+const wager_width = 40
 
 pub fn draw(edit frame: Frame, seen: Outlook, routes: Routes) {
   ink.heading(edit frame, 0, top, ink.board_columns, "Every route revealed")
@@ -44,6 +48,24 @@ pub fn draw(edit frame: Frame, seen: Outlook, routes: Routes) {
     "{stranded.with_noun("letter", "letters")} left in the barrel, for the next ship.",
     ink.faint,
   )
+}
+
+// Lists the wagers in the order that they were made.
+pub fn draw_wagers(edit frame: Frame, seen: Outlook) {
+  ink.heading(edit frame, 0, top, ink.board_columns, "Every wager settled")
+  if seen.wagers.is_empty() { frame.put(3, top + 2, "Nobody made a wager.", ink.plain) }
+  for at, made in seen.wagers {
+    (some(port), some(pence)) = (made.port, made.payout) else panic("the voyage is over")
+    (column, row) = (2 + at / wager_rows * wager_width, at % wager_rows)
+    if row == 0 {
+      frame.put(column, top + 1, "week  maker  rival  port      result", ink.strong)
+    }
+
+    captains = "{made.maker.title.pad_end(7)}{made.rival.title.pad_end(7)}"
+    outcome = "{port.title.pad_end(10)}{signed(pence).pad_start(6)}"
+    line = "{"{made.week}".pad_start(4)}  {captains}{outcome}"
+    frame.put(column, top + 2 + row, line, ink.tint(made.maker))
+  }
 }
 
 fn signed(pence: Int) -> Text {
