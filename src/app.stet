@@ -1,6 +1,7 @@
 // A voyage as the player takes part in it. This module knows nothing about the screen.
 part proofs/app
 
+import ./boldness
 import ./chart { Port }
 import ./logbook
 import ./mail { Captain, LetterId, captain_count }
@@ -160,27 +161,40 @@ pub fn App.rival_to_move(self) -> Captain? {
   if captain is :you { none } else { captain }
 }
 
-pub fn App.move_rival(edit self) {
-  // The captain makes the move that it chooses from its own view.
+// The computer captain makes one wager, or its move once it has no more to make.
+pub fn App.advance_rival(edit self) {
+  // The captain makes the wager or the move that it chooses from its own view.
   claim if (old self).rival_to_move() is some(captain) {
-    move = rival.choose((old @voyage).outlook(captain))
-    identical(@voyage, after_move(old @voyage, captain, move))
-      and @log == old @log + [logbook.entry(captain, move, (old self).seen(), @seen())]
-      and identical(self, App {
-        ..old self,
-        voyage: @voyage,
-        log: @log,
-        refusal: none,
-        swapping_in: none,
-      })
+    view = (old @voyage).outlook(captain)
+    is_as_chosen = if boldness.next_wager(view) is some((ship, port)) {
+      identical(@voyage, after_wager(old @voyage, captain, ship, port))
+        and @log == old @log + [logbook.wager_entry(@seen())]
+    } else {
+      move = rival.choose(view)
+      identical(@voyage, after_move(old @voyage, captain, move))
+        and @log == old @log + [logbook.entry(captain, move, (old self).seen(), @seen())]
+    }
+
+    is_as_chosen and identical(self, App {
+      ..old self,
+      voyage: @voyage,
+      log: @log,
+      refusal: none,
+      swapping_in: none,
+    })
   } else {
     identical(self, old self)
   }
 
   captain = @rival_to_move() else return
   @cancel()
-  @play(captain, rival.choose(@voyage.outlook(captain))) catch _ {
-    panic("a computer captain chooses only allowed moves")
+  seen = @voyage.outlook(captain)
+  if boldness.next_wager(seen) is some((ship, port)) {
+    @wager(captain, ship, port) catch _ { panic("a computer captain makes only allowed wagers") }
+  } else {
+    @play(captain, rival.choose(seen)) catch _ {
+      panic("a computer captain chooses only allowed moves")
+    }
   }
 }
 

@@ -44,6 +44,31 @@ pub fn chance_bound_for(wake: Wake, port: Port) -> Percent {
   if matches == 0 { 0 } else { (100 * matches).ceil_div(routes.size) }
 }
 
+// Of the `out_of` routes that fit a wake, `routes` end at `port`. A rounded Percent wouldn't do,
+// since a wager can turn on exactly 1 in 3.
+pub data HomeGuess { port: Port, routes: Size, out_of: Size }
+
+pub spec fn count_fitting(wake: Wake) -> Int {
+  all_routes().filter(route => is_left_by(wake, route)).size
+}
+
+pub spec fn count_ending_at(wake: Wake, port: Port) -> Int {
+  all_routes().filter(route => is_left_by(wake, route)).count(route => route.port(3) == port)
+}
+
+// Returns the port where the ship's route is likeliest to end, alphabetically first in a tie.
+pub fn likeliest_home(wake: Wake) -> HomeGuess {
+  claim result.routes == count_ending_at(wake, result.port) and result.out_of == count_fitting(wake)
+  claim every other: Port { count_ending_at(wake, other) <= result.routes }
+
+  fitting = possible_routes(wake)
+  port = Port.all.min_by(port => (-count_homes(fitting, port), port.title))
+    else panic("the chart has ports")
+  HomeGuess { port, routes: count_homes(fitting, port), out_of: fitting.size }
+}
+
+fn count_homes(routes: [Route], port: Port) -> Size { routes.count(route => route.home() == port) }
+
 // Returns whether the ship could pick up mail for `port` within this many turns, on any route that
 // fits its wake. If its hold is full, it has to spend turns on sailing until it lands something.
 pub fn could_take(wake: Wake, port: Port, turns: Size) -> Bool {

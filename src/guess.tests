@@ -21,7 +21,7 @@ test "after three calls, home is one of the next two ports" {
 }
 
 // Lists the routes as README.md describes them, without the chart's numbering.
-fn plain_routes() -> List<List<Port>> {
+pub fn plain_routes() -> List<List<Port>> {
   var routes = List<List<Port>>()
   for start in 0..10 {
     for way in [1, -1] {
@@ -39,11 +39,10 @@ fn plain_routes() -> List<List<Port>> {
   routes
 }
 
-// The order of pickups doesn't matter, so these are all the wakes that a ship from Acapulco can
-// leave. Those from other ports are the same, turned around the ring.
+// The order of pickups doesn't matter, so these are all the wakes that a ship can leave.
 test "every guess is the share of the routes that fit, and 100% means certain" {
   routes = plain_routes()
-  real = each(routes.filter(route => route[0] is :acapulco))
+  real = each(routes)
   for call_count in 0..4 {
     for subset in 0..16 {
       calls = copy real[..call_count]
@@ -57,6 +56,14 @@ test "every guess is the share of the routes that fit, and 100% means certain" {
         chance = chance_bound_for(Wake { calls, pickups }, port)
         expect chance == (100 * ahead).ceil_div(fitting.size)
         expect (chance == 100) == (ahead == fitting.size)
+      }
+
+      home = likeliest_home(Wake { calls, pickups })
+      expect home.out_of == fitting.size
+      for port in Port.all {
+        ending = fitting.count(route => route[3] == port)
+        if port == home.port { expect ending == home.routes }
+        expect ending < home.routes or (ending == home.routes and home.port.title <= port.title)
       }
     }
   }

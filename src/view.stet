@@ -115,10 +115,15 @@ fn handle_move_keys(edit app: App) {
 
 fn pace_rivals(edit app: App) {
   // The timer is named after the turn, so each captain gets a whole pause.
-  if ui.after("turn {app.log.size}", rival_pause) { app.move_rival() }
+  if ui.after("turn {app.log.size}", rival_pause) { take_rival_turn(edit app) }
   if ui.is_pressed(:char(' ')) {
-    while app.rival_to_move() is not none { app.move_rival() }
+    while app.rival_to_move() is not none { take_rival_turn(edit app) }
   }
+}
+
+fn take_rival_turn(edit app: App) {
+  captain = app.rival_to_move() else return
+  while app.rival_to_move() == captain { app.advance_rival() }
 }
 
 fn draw_centered(edit frame: Frame, app: App) {

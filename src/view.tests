@@ -77,10 +77,12 @@ test "rivals move one at a time, or all at once after Space" {
   _ = game.press("s")
   expect game.last_entry() == "You sailed to Lima"
   game.session.advance(rival_pause)
-  expect game.screen().contains("Bo is looking") and game.app.log.size == 2
-  expect game.press(" ").contains("Your turn.") and game.app.log.size == 4
+
+  // Ada wagers as well as moving.
+  expect game.screen().contains("Bo is looking") and game.app.log.size == 3
+  expect game.press(" ").contains("Your turn.") and game.app.log.size == 5
   game.session.advance(1h)
-  expect game.screen().contains("Your turn.") and game.app.log.size == 4
+  expect game.screen().contains("Your turn.") and game.app.log.size == 5
 }
 
 test "a window that's too small says so" {
@@ -104,7 +106,7 @@ test "the board shows your route, and what each ship has been seen to do" {
     `     3           /|\   ╞══╡        │       Bo     0d  Manila`,
     `   Manila         |    ╞══╡      Lima      Cruz   0d  Monterey`,
     `    4 B       ▄▄█████▄▄████▄▄    \Y/      ─ Logbook from week 2 ──── ↑↓ scroll ─`,
-    `   Sydney    ~~~~~\A/~\B/~\C/~  Chiloe     Ada took Bo's diary for Monterey`,
+    `   Sydney    ~~~~~\A/~\B/~\C/~  Chiloe     Bo wagered on your home`,
     `      │                            │       Bo left a diary for Monterey`,
     `      ╰─── Tahiti ───── Rapa Nui ──╯       Cruz took Bo's diary for Monterey`,
     `                                           ── Week 3 ──`,
@@ -145,16 +147,16 @@ test "the voyage ends with every route revealed and the postage totaled" {
   expect screen.contains("Y3 A2 B4 C2")
   expect screen.lines()[12..] == [
     "─ Every route revealed ───────────────────────────── wrote carried wagers total",
-    " * Cruz   Manila   > Honolulu > Monterey > Acapulco    33d     10d     0d   43d",
-    "          -          -          5+5d       -",
-    "   Ada    Monterey > Honolulu > Manila   > Sydney      15d     24d     0d   39d",
+    " * Ada    Monterey > Honolulu > Manila   > Sydney      15d     24d   +11d   50d",
     "          5+5d       -          5+4d       5d",
+    " * Cruz   Manila   > Honolulu > Monterey > Acapulco    33d     10d    +7d   50d",
+    "          -          -          5+5d       -",
     "   You    Lima     > Acapulco > Honolulu > Manila      10d     28d     0d   38d",
     "          3+4+5d     4d         5d         4+3d",
-    "   Bo     Rapa Nui > Sydney   > Manila   > Honolulu    19d     15d     0d   34d",
+    "   Bo     Rapa Nui > Sydney   > Manila   > Honolulu    19d     15d    +4d   38d",
     "          -          5+5d       5d         -",
     "   6 letters left in the barrel, for the next ship.",
-    " Voyage 7 is over. Cruz wins, with 43d.",
+    " Voyage 7 is over. It's a tie at 50d: Ada, Cruz.",
     " p wagers  n new voyage  q quit",
   ]
 }
@@ -173,27 +175,41 @@ fn Sitting.purse(self, captain: Captain) -> (Int, Int) {
   (wrote, carried)
 }
 
+// Returns what a captain's wagers have won, going by the rivals' real routes.
+fn Sitting.net(self, captain: Captain) -> Int {
+  outlook_of(@app, captain).wagers.filter(made => made.maker == captain).sum(made => {
+    if made.port == outlook_of(@app, made.rival).route.port(3) { 13 - made.week } else { -2 }
+  })
+}
+
 test "any moves can be typed, and end with the right ranking, totals and winners" (
   seed: u64,
   luck: u64,
 ) {
   var game = Sitting.new(seed), rng = random.new(luck)
-  for week in 0..12 {
-    seen = game.app.seen()
+  for _ in 0..12 {
+    if rng.below(4) == 0 {
+      _ = game.press("p{Char("abc"[rng.below(3)])}{rng.below(10)}\r{escape}")
+    }
+
+    (seen, entries) = (game.app.seen(), game.app.log.size)
     move = rng.choice(rules.allowed_moves(seen)) else panic("there's no move")
     _ = game.press(keys_for(seen, move) + " ")
-    expect game.app.log[4 * week].deed == :move(move)
+    expect game.app.log[entries].deed == :move(move)
   }
 
   lines = game.screen().lines().map(line => "{line}")
   routes = game.app.revealed_routes() else panic("it isn't over")
-  totals = Captain.all.map(captain => game.purse(captain).0 + game.purse(captain).1)
+  totals =
+    Captain.all.map(captain => game.purse(captain).0 + game.purse(captain).1 + game.net(captain))
   best = totals.max() else 0
   for place, captain in Captain.all.sorted_by(captain => -totals[Int(captain)]) {
     (wrote, carried) = game.purse(captain)
-    is_winner = wrote + carried == best
+    (net, total) = (game.net(captain), totals[Int(captain)])
+    is_winner = total == best
     ports = List.filled_by(4, leg => routes[Int(captain)].port(leg).title).join(" > ")
-    row = "{captain.title} {ports} {wrote}d {carried}d 0d {wrote + carried}d"
+    row =
+      "{captain.title} {ports} {wrote}d {carried}d {if net > 0 { "+" } else { "" }}{net}d {total}d"
     expect lines[13 + 2 * place].words().list().join(" ") == if is_winner { "* {row}" } else { row }
     expect lines[2 + Int(captain)].contains(
       "{captain.title.pad_end(5)}{"{wrote + carried}d".pad_start(4)}"
@@ -608,7 +624,93 @@ test "a total can be negative, and the next voyage starts with no wagers" {
   expect game.press("w ".repeat(12)).contains("Every route revealed")
 }
 
-// Two games that differ only in the seed, and in rivals' routes and hands.
+// Reads each captain's name, net from wagers and total off the end, from first place to last.
+fn Sitting.read_totals(edit self) -> List<Text> {
+  screen = @screen()
+  List.filled_by(4, place => {
+    row = cells(screen, 0, 13 + 2 * place, 10) + cells(screen, 66, 13 + 2 * place, 14)
+    row.words().list().join(" ")
+  })
+}
+
+fn Sitting.moves(self) -> List<Text> {
+  @app.log.filter(entry => entry.deed is :move(_)).map(entry => entry.text)
+}
+
+test "each computer captain wagers as soon as it's sure enough" {
+  var game = Sitting.new()
+  screen = game.press("w ".repeat(12))
+  expect game.read_wagers() == [
+    "4 Bo Ada Tahiti -2d",
+    "6 Ada Cruz Lima -2d",
+    "6 Cruz Ada Sydney +7d",
+    "8 Ada Bo Honolulu +5d",
+    "9 Bo Cruz Acapulco +4d",
+  ]
+  expect game.read_totals() == ["* Cruz +7d 42d", "Bo +2d 34d", "Ada +3d 31d", "You 0d 5d"]
+  expect List.filled_by(4, row => cells(screen, 43, 2 + row, 9))
+    == ["You    5d", "Ada   28d", "Bo    32d", "Cruz  35d"]
+}
+
+test "your wagers pay nothing until the end, and change nothing that rivals do" {
+  var game = Sitting.new(), without = Sitting.new()
+  for week in 1..=12 {
+    keys = match week {
+      6 => "pa7\r"
+      8 => "pb8\r"
+      12 => "pc1\r"
+      else => ""
+    }
+
+    screen = game.press(keys)
+    expect screen.contains("Your turn.") and screen.lines()[..6] == without.screen().lines()[..6]
+    _ = (game.press("w "), without.press("w "))
+  }
+
+  wagers = game.read_wagers()
+  expect wagers.filter(line => line.contains("You"))
+    == ["6 You Ada Sydney +7d", "8 You Bo Manila -2d", "12 You Cruz Acapulco +1d"]
+  expect wagers.filter(line => not line.contains("You")) == without.read_wagers()
+  expect game.read_totals() == ["* Cruz +7d 42d", "Bo +2d 34d", "Ada +3d 31d", "You +6d 11d"]
+  expect game.moves() == without.moves()
+}
+
+test "wagers can earn a share of the win, or all of it" {
+  var game = Sitting.new(3)
+  expect game.press("pa2\rpb5\rw w pc7\r" + "w ".repeat(10))
+    .contains("It's a tie at 36d: You, Cruz.")
+  totals = game.read_totals()
+  expect totals[..2] == ["* You +34d 36d", "* Cruz +6d 36d"]
+  expect totals[2].starts_with("Bo") and totals[2].ends_with(" 16d")
+  expect totals[3].starts_with("Ada") and totals[3].ends_with(" 14d")
+
+  game = Sitting.new(3)
+  expect game.press("pa2\rpb5\rpc7\r" + "w ".repeat(12)).contains("You win, with 38d!")
+}
+
+test "the logbook has a rival's wager just before its move, and without its port" {
+  var game = Sitting.new()
+  _ = game.press("w ".repeat(7))
+  rows = game.read_log()
+  at = rows.find("Bo wagered on Ada's home") else panic("it isn't in the logbook")
+  expect rows[at + 1] == "Bo took Cruz's diary for Sydney"
+  expect rows[..at].count(row => row.contains("Week")) == 4
+}
+
+test "rivals wager on you too, within their usual pause, and at no cost to you" {
+  var game = Sitting.new()
+  _ = game.press("s")
+  game.session.advance(rival_pause)
+  expect game.screen().contains("Ada wagered on your home")
+    and game.screen().contains("Bo is looking")
+
+  _ = game.press(" s s " + "w ".repeat(9))
+  expect game.read_wagers().filter(line => line.contains("You"))
+    == ["1 Ada You Manila +12d", "2 Bo You Manila +11d"]
+  expect game.read_totals().has("You 0d {game.purse(:you).0}d")
+}
+
+// Two games that differ only in the seed, and in rivals' routes, hands and sealed ports.
 type Twins { real: Sitting, twin: Sitting }
 
 // Styles count too, and so do the keys that work and the length of a pause.
@@ -639,15 +741,19 @@ test "the whole screen is the same all through two voyages with different secret
   var rng = random.new(luck), disguised_turns = 0
 
   // The 48th move reveals the routes.
-  while games.real.app.log.size < 47 {
+  while games.real.app.seen().turns_taken < 47 {
     disguise_move(edit games.twin.app, games.real.app, :you, :wait, edit rng)
-    stray_keys = if games.real.app.log.is_empty() { "1al?" } else { "12345abcdefghswl?q" }
+    stray_keys = if games.real.app.log.is_empty() { "1alp?" } else { "12345abcdefghswlp?q" }
     games.press("{Char(stray_keys[rng.below(stray_keys.size)])}{escape}")
 
     mover = games.real.app.seen().turn() else panic("it isn't over")
     seen = outlook_of(games.real.app, mover)
     move = rng.choice(rules.allowed_moves(seen)) else panic("there's no move")
     if mover is :you {
+      if rng.below(3) == 0 {
+        games.press("p{Char("abc"[rng.below(3)])}{rng.below(10)}\r{escape}")
+      }
+
       games.press(keys_for(seen, move))
     } else if rng.below(2) == 0 {
       disguise_move(edit games.twin.app, games.real.app, mover, move, edit rng)

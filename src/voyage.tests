@@ -236,8 +236,9 @@ test "any voyage ends with the totals that a purser would have paid" (seed: u64,
   }
 }
 
-// Returns the voyage with rivals' routes and hands dealt again, in a way that you can't tell now,
-// or once it has become `later`. The luck to come is kept, so that you're dealt the same letters.
+// Returns the voyage with rivals' routes, hands and sealed ports dealt again, in a way that you
+// can't tell now, or once it has become `later`. The luck to come is kept, so that you're dealt the
+// same letters.
 pub fn disguised(game: Voyage, later: Voyage, edit rng: random.Rng) -> Voyage {
   var routes = game.routes, letters = copy game.letters
   for ship in 1..captain_count {
@@ -251,7 +252,14 @@ pub fn disguised(game: Voyage, later: Voyage, edit rng: random.Rng) -> Voyage {
     }
   }
 
-  Voyage { ..game, routes, letters }
+  wagers = game.wagers.map(made => {
+    Wager {
+      ..made,
+      port: if made.maker is :you { made.port } else { Port.all[rng.below(port_count)] },
+    }
+  })
+
+  Voyage { ..game, routes, letters, wagers }
 }
 
 // Returns whether a rival could ever pick up the letter `id`, which has just been left. It plays

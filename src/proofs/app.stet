@@ -1,6 +1,7 @@
 // Two games that deal the player the same view look alike. They go on doing so for as long as the
-// same moves are made in them, and turn up the same letters and ports. These functions are only
-// here to be proved, and there's one for each of App's methods that makes or changes it.
+// same moves are made in them, and turn up the same letters and ports, and the same captains wager
+// on the same rivals. These functions are only here to be proved, and there's one for each of App's
+// methods that makes or changes it.
 part of app
 
 pub fn new_keeps_secrets(seed: u64, other_seed: u64) -> ProofOnly<Bool> {
@@ -101,12 +102,12 @@ pub fn seal_slip_keeps_secrets(edit a: App, edit b: App) -> ProofOnly<Bool> {
   proof_only(if were_alike { look_alike(a, b) })
 }
 
-pub fn move_rival_keeps_secrets(edit a: App, edit b: App) -> ProofOnly<Bool> {
+pub fn advance_rival_keeps_secrets(edit a: App, edit b: App) -> ProofOnly<Bool> {
   claim result
 
   spec were_alike = look_alike(a, b)
-  a.move_rival()
-  b.move_rival()
+  a.advance_rival()
+  b.advance_rival()
   is_same_deed = a.log.last()?.deed == b.log.last()?.deed
   proof_only(if were_alike and is_same_deed and a.seen() == b.seen() { look_alike(a, b) })
 }
