@@ -1,6 +1,6 @@
 // Types into the built program, PROGRAM, on a terminal of its own, and checks what it draws.
 //
-// It waits out one whole voyage. The tests in src/view.tests cover the other moves.
+// It makes a wager and waits out one voyage. The tests in src/view.tests cover the other moves.
 import exec
 import net
 import settings
@@ -31,10 +31,18 @@ fn main() {
   wait_for(terminal, edit screen, "Press Enter to play")
   terminal.add("\r".bytes)
   wait_for(terminal, edit screen, "Your turn")
+  terminal.add("pa7\r".bytes)
+  wait_for(terminal, edit screen, "Your wagers: Ada Sydney")
   terminal.add("w".bytes)
   wait_for(terminal, edit screen, "Week 2 of 12")
   terminal.add(" w".repeat(11).bytes)
   wait_for(terminal, edit screen, "Every route revealed")
+  terminal.add("p".bytes)
+  wait_for(terminal, edit screen, "Every wager settled")
+
+  // A logbook has at most 120 rows.
+  terminal.add("\x1b[A".repeat(120).bytes)
+  wait_for(terminal, edit screen, "You wagered on Ada's home: Sydney")
   terminal.add("q".bytes)
 
   // Read to the end, since it can't end while the terminal's buffer is full.
