@@ -31,6 +31,7 @@ pub fn next_wager(seen: Outlook) -> (Captain, Port)? uses nothing {
   claim if result is some((rival, port)) {
     wake = seen.wakes[Int(rival)]
     is_sure_enough(seen, rival, port)
+      and port == guess.likeliest_home(wake).port
       and every other: Port { count_ending_at(wake, other) <= count_ending_at(wake, port) }
   }
 

@@ -62,9 +62,17 @@ pub fn likeliest_home(wake: Wake) -> HomeGuess {
   claim every other: Port { count_ending_at(wake, other) <= result.routes }
 
   fitting = possible_routes(wake)
-  port = Port.all.min_by(port => (-count_homes(fitting, port), port.title))
-    else panic("the chart has ports")
-  HomeGuess { port, routes: count_homes(fitting, port), out_of: fitting.size }
+  var best = Port.all[0]
+  for at, port in Port.all {
+    invariant every other: Port {
+      if Int(other) < at { count_homes(fitting, other) <= count_homes(fitting, best) }
+    }
+
+    lead = count_homes(fitting, port) - count_homes(fitting, best)
+    if lead > 0 or (lead == 0 and port.title < best.title) { best = port }
+  }
+
+  HomeGuess { port: best, routes: count_homes(fitting, best), out_of: fitting.size }
 }
 
 fn count_homes(routes: [Route], port: Port) -> Size { routes.count(route => route.home() == port) }

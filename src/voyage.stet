@@ -229,6 +229,16 @@ pub proof fn totals_are_true(game: Voyage, viewer: Captain, captain: Captain) {
     })
 }
 
+// Whatever others wager, a captain who has made no wrong wager keeps all of their postage.
+pub proof fn only_wrong_wagers_cost(game: Voyage, viewer: Captain, captain: Captain) {
+  require every made in game.wagers {
+    if made.maker == captain { made.port == game.routes[Int(made.rival)].port(3) }
+  }
+
+  spec earned = postage.earnings(game.outlook(viewer), captain)
+  claim earned.total() >= earned.postage()
+}
+
 spec fn is_secret(letter: Letter, from: Captain) -> Bool {
   letter.place is :hand and letter.writer != from
 }

@@ -36,7 +36,10 @@ pub fn draw_captains(edit frame: Frame, seen: Outlook) {
 pub fn draw_log(edit frame: Frame, log: [logbook.Entry], top: Size?) {
   ink.heading(edit frame, left, 6, width, "Logbook")
   rows = log_rows(log)
-  shown = rows[(top else newest_top(rows))..].first_items(log_lines)
+  bottom = (top else newest_top(rows)) + log_lines
+
+  // With `rows[top..]` here, screen_keeps_secrets isn't proved.
+  shown = rows.first_items(bottom).last_items(log_lines)
   for at, row in shown { frame.put(left + 1, 7 + at, row.text, row.style) }
 
   // The first row's own week mark may be out of sight.
