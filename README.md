@@ -1,6 +1,6 @@
 # The Island Mail Barrel
 
-A card game for the terminal. You can't carry your own letters, so you work out where three computer captains are bound from the mail that they take, and leave letters that they'll want. A voyage takes about five minutes.
+A card game for the terminal. You can't carry your own letters, so you work out where three computer captains are bound from the mail that they take, leave letters that they'll want, and wager on where they'll end. A voyage takes about five minutes.
 
 ```
  THE ISLAND MAIL BARREL         Your route: Lima > Acapulco > Honolulu > Manila
@@ -9,13 +9,13 @@ A card game for the terminal. You can't carry your own letters, so you work out 
   Honolulu      _\|/_  ┌──┐     Panama     Ada    3d  Monterey Monterey
      3           /|\   ╞══╡        │       Bo     0d  Manila
    Manila         |    ╞══╡      Lima      Cruz   0d  Monterey
-    4 B       ▄▄█████▄▄████▄▄     y       ─ Logbook ────────────────────────────
-   Sydney    ~\Y/~\A/~\B/~\C/~  Chiloe     Cruz took Bo's diary for Monterey
-      │                            │       You sailed to Lima, landing 3d
-      ╰─── Tahiti ───── Rapa Nui ──╯       Ada left a poem for Acapulco
-                                           Bo left a poem for Panama
- 1-4 your route  A bound for  a been to    Cruz left a diary for Honolulu
-─ In the barrel ────────────────────────────────────────────────────────────────
+    4 B       ▄▄█████▄▄████▄▄     y       ─ Logbook from week 3 ──── ↑↓ scroll ─
+   Sydney    ~\Y/~\A/~\B/~\C/~  Chiloe     Bo left a poem for Panama
+      │                            │       Cruz wagered on your home
+      ╰─── Tahiti ───── Rapa Nui ──╯       Cruz left a diary for Honolulu
+                                           ── Week 4 ──
+ 1-4 your route  A bound for  a been to    You wagered on Bo's home: Honolulu
+─ In the barrel ───────────────────────────────────── Your wagers: Bo Honolulu ─
 ╭[a]─────╮╭        ╮╭[c]─────╮╔[d]═════╗╭[e]─────╮╭[f]─────╮╭[g]─────╮╔[h]═════╗
 │Lima    │          │Panama  │║Acapulco║│Panama  ││Panama  ││Lima    │║Honolulu║
 │diary 5d│          │note  2d│║poem  4d║│diary 5d││poem  4d││diary 5d│║diary 5d║
@@ -25,7 +25,7 @@ A card game for the terminal. You can't carry your own letters, so you work out 
 │Honolulu││Panama  ││Panama  ││Manila  ││Honolulu││Manila  │
 │note  2d││bill  3d││poem  4d││diary 5d││bill  3d││poem  4d│
 ╰────────╯╰────────╯╰────────╯╰────────╯╰────────╯╰─Cruz───╯╰        ╯╰        ╯
- Your turn. Drop a letter, pick one up, or sail.
+ Your turn. Drop a letter, pick one up, or sail. To wager first, press p.
  1-5 drop  c-h take  s sail to Acapulco  w wait  l lookout  ? rules  q quit
 ```
 
@@ -40,7 +40,7 @@ It needs a window of at least 80 by 24.
 ## Playing
 Ten ports lie in a ring around the island. Each ship has a secret route of four, which keeps going one way around and never skips more than one port at a time. So a pickup or a sailing tells you something about the ports nearby, too.
 
-A delivery pays the letter's postage, 2d to 5d, to both its writer and its carrier. The most postage after twelve weeks wins. Each week you make one move:
+A delivery pays the letter's postage, 2d to 5d, to both its writer and its carrier. Your total is your postage plus your wagers, and the highest after twelve weeks wins. Each week you make one move:
 
 | Key | Move |
 |-|-|
@@ -51,7 +51,20 @@ A delivery pays the letter's postage, 2d to 5d, to both its writer and its carri
 
 Your fourth port is home, and you only go there after the last week, when every ship finishes its route and delivers all that it holds.
 
-`l` shows the lookout's odds, which are the guesses that the computer captains make. Space hurries their turns, `?` shows the rules, `q` quits, and `n` starts another voyage once this one is over.
+`l` shows the lookout's odds, which are the guesses that the computer captains leave mail by. Up and Down scroll the logbook, during the voyage and after it. Space hurries the rivals' turns, `?` shows the rules, `q` quits, and `n` starts another voyage once this one is over.
+
+### Wagers
+On your turn, before you move, you may name a rival's home. Press `p` for a wager slip, `a`, `b` or `c` for the rival, and a digit for the port, from `1` for Acapulco clockwise to `0` for Monterey. Enter seals it, and Esc leaves without it. A wager doesn't use your turn. You get one on each rival in a voyage, and it's final. Yours are listed just above the barrel.
+
+Everyone sees who wagered on whom and when, but only its maker sees the port. When the voyage ends, a right wager wins 13d less its week, from 12d for week 1 down to 1d for week 12. A wrong one costs 2d, so a total may be negative. The rival neither pays nor gains. `p` then shows every wager and its result.
+
+Computer captains wager too, on you and on each other. A port's chance is the share of the routes fitting that ship's pickups and sailings which end there. Each captain names the likeliest port, alphabetically first in a tie, on its first turn when the chance is good enough:
+
+| Captain | Wagers on |
+|-|-|
+| Ada | a chance of at least 1 in 3 |
+| Bo | a chance of at least 1 in 2 |
+| Cruz | a certainty |
 
 ## What's proved
 **Letters and moves**
@@ -59,22 +72,29 @@ Your fourth port is home, and you only go there after the last week, when every 
 - A move moves just the letters that it names. Sailing delivers just that ship's mail for its next port, the last move of the voyage delivers what's left in the holds, and nothing else delivers. New letters are only written in port, where they fill the hand.
 - Nobody carries their own letter, and no hand, hold or share of the barrel goes over its limit. A letter in a hold is for a port that's ahead of that ship.
 - Every legal move is accepted, and no other. A refused move changes nothing.
-- Captains move in turn, the one whose turn it is always has a move, and each move brings the end one turn closer. A voyage changes only by moves, and each gets one entry in the logbook. The next voyage is the deal of the next seed, with an empty logbook.
+- Captains move in turn, the one whose turn it is always has a move, and each move brings the end one turn closer. A voyage changes only by moves and wagers, and each gets one entry in the logbook. The next voyage is the deal of the next seed, with an empty logbook and no wagers.
 
-**Postage**
-- A captain's total is exactly the postage on the delivered letters that they wrote or carried. Nothing starts out delivered.
+**Wagers**
+- A wager is accepted just when it's its maker's turn, and it's their first on that rival. It's recorded as it was made, and never changes.
+- It changes nothing else: no letter, postage, evidence or luck to come, and not whose turn it is.
+- It pays nothing until the voyage ends. Then it's settled against the real route, for 13d less its week or a loss of 2d.
+
+**Totals**
+- A captain's total is exactly the postage on the delivered letters that they wrote or carried, plus each of their own settled wagers, once. Nothing starts out delivered.
+- A captain who has made no wrong wager keeps all their postage, whatever the others wager.
 - The ranking has each captain once, in order of their totals, and the winners are exactly those with the most.
 
 **Guesses and computer captains**
 - The evidence about a ship is exactly its pickups and sailings. A guess is the share of the routes that fit them which have the port ahead, rounded up. It's never 0 for a port that's really ahead.
-- What a captain knows doesn't depend on rivals' routes, the letters in their hands or the luck to come. A computer captain is handed its own view, and the move that it chooses from that is the one that's played.
+- What a captain knows doesn't depend on rivals' routes, the letters in their hands, their sealed ports or the luck to come, until the wagers are opened at the end. A computer captain is handed its own view, and the wagers and the move that it chooses from that are the ones that are made, wagers first.
 - On its turn, it always finds an allowed move, and none that it values more. Beyond the pickups that it saw, rivals' letters don't affect a move's value, unless the move picks that very letter up.
 - When it leaves a letter, that's the one that its guesses and the postage favor most, and for a port that some rival with a turn left may be bound for. It takes back the one that they favor least, and doesn't wait when it could leave better mail. Only rivals who could take a letter in time count toward that, and finding them is only tested.
+- It wagers on a likeliest port, just when the exact chance is good enough for that captain, and in seating order. Pickups and sailings are its only evidence. Wagers affect neither that nor the value of a move.
 
 **Secrets**
 - The real routes are revealed when the voyage ends, and no sooner.
-- Until then, two games that differ only in what's hidden from you draw the same screen, cell for cell. That covers the seed, and rivals' routes and hands.
-- Two deals that show you the same route and letters start as such games. They stay alike, logbook and refusals included, for as long as the same moves are made in both and turn up the same letters and ports.
+- Until then, two games that differ only in what's hidden from you draw the same screen, cell for cell. That covers the seed, rivals' routes, hands and sealed ports, and whether any wager is right.
+- Two deals that show you the same route and letters start as such games. They stay alike, logbook and refusals included, for as long as the same moves are made in both and turn up the same letters and ports, you make the same wagers, and rivals wager on the same ships at the same times.
 
 ## Where the proofs stop
 - They take the limits, the twelve weeks, the postage rates and the ports of each route from the same definitions as the game does. Tests check those against this page.
@@ -84,7 +104,8 @@ Your fourth port is home, and you only go there after the last week, when every 
 ## What's only tested
 - That the deal is even, and the shape of all 160 routes.
 - That 100% means certain.
+- That a tie between homes goes to the alphabetically first, and that computer captains break ties between moves as they would with no wagers. Whole voyages are compared with a slow model of their wagers.
 - That a computer captain sees a use in leaving a letter just when a rival could pick it up, going by their turns and the room in their hold. That's compared with playing the voyage out.
 - How computer captains weigh pickups and sailings against drops, that rivals' other mail doesn't break their ties, and that they earn more by watching.
 - That keys, pauses and the letters that you're dealt in port give no secret away. Two voyages with different secrets are played side by side, and their whole screens are compared after every key and move.
-- The rest of the interface: that each legal move can be typed, that rivals take their turns, the cards and the chart's marks, the logbook's words, the odds, totals and winners as they're shown, quitting, choosing a seed, and that `n` only works once a voyage is over.
+- The rest of the interface: that each legal move and wager can be typed, that no key makes a move while the slip is open, that rivals take their turns, the cards and the chart's marks, the logbook's words and scrolling, the odds, wagers, totals and winners as they're shown, quitting, choosing a seed, and that `n` only works once a voyage is over.
