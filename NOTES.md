@@ -1,7 +1,7 @@
 # Notes
 
 ## Open questions
-- **Is it all right that a computer captain's sealed port can be worked out?** It's never shown. But each captain wagers by a published rule, from evidence that everyone saw, so a player who does the same sums gets the same port, and knows that Cruz's wagers are always right. That tells them nothing that the pickups and sailings don't. Only some chance in the captains' choices would stop it.
+- **Is it all right that a standing leaves wagers out until the voyage is over?** The ticket asks for the total that a captain would finish with if the voyage ended now, and that would include their wagers. But a standing that rose by 12d or fell by 2d would say at once whether a wager was right, and so give a rival's home away, which rule 6 forbids. So no wager counts until it's settled, not even one whose result you could work out, and the `*` can change hands at the end. Counting them sooner would mean giving up rule 6.
 
 ## Rules that must always hold
 1. Every letter is in exactly one hand, barrel, hold or destination. None is lost, copied or rewritten, and none moves unless it's dropped, taken back, picked up or delivered.
@@ -13,6 +13,8 @@
 7. Captains move in turn, and every voyage ends, with every route revealed and the postage totaled.
 8. A captain wagers only on their own turn, before moving, and at most once on each rival in a voyage. A wager is final, and doesn't use the turn.
 9. Each wager is settled exactly once, when the voyage ends, as it was made and against the real route. A right one wins 13d less its week, and a wrong one costs 2d. It moves no letter and changes nobody's postage, and the rival neither pays nor gains.
+10. No letter counts twice toward one captain's standing. It counts for its writer and its carrier from when it's picked up, and landing it adds nothing.
+11. Once the voyage is over, each standing is that captain's final total.
 
 ## Other rules
 - There's one barrel. A ship sails from it to the next port on its route, and is back for its next turn.
@@ -28,8 +30,9 @@
 - While you're asked which letter to take back, `s` and `w` still make their moves, and `1` to `5` choose another letter to drop.
 - The wager slip covers the cards. Up, Down, `l`, `?` and `q` still work while it's open, and leave its choices as they were. Sealing a wager closes it.
 - Picking a rival you've already wagered on shows the refusal at once, and Enter seals nothing until you pick another.
+- Computer captains wager by their published rule, with no chance added, so a player who does the same sums can work out their sealed ports.
 - A computer captain's wagers and its move come together, after one pause.
 - A logbook that's scrolled back stays put while rivals move, and after a move that's refused. Up and Down bring it back if the lookout is covering it.
-- The pence beside the chart are postage alone, even once the voyage is over.
+- If a voyage ends with all four level, nobody has the `*` beside the chart, though all four have it in the table of totals.
 - `q` asks first if a voyage is under way, which it is from the first move or wager. Declining goes back to the board, even from the rules. Ctrl-C doesn't, and exits with 130. Nothing is saved.
 - The voyage is paused while the rules are open, `q` is asking, or the window is too small.
