@@ -1,6 +1,6 @@
 // What deliveries and wagers pay. Totals are worked out from the letters and the wagers, so there's
 // no account to go wrong.
-import ./mail { Captain, Letter }
+import ./mail { Captain, Letter, captain_count }
 import ./outlook { Outlook }
 
 // In pence.
@@ -88,4 +88,28 @@ pub fn leaders(seen: Outlook) -> List<Captain> {
     total = earnings(seen, captain).total()
     Captain.all.all(other => earnings(seen, other).total() <= total)
   })
+}
+
+// Returns the total that a captain would finish with if every hold were landed now. A wager only
+// counts once it's settled, since any sooner would show whether it's right.
+pub fn standing(seen: Outlook, captain: Captain) -> Int {
+  earnings(with_holds_landed(seen), captain).total()
+}
+
+// Returns the captains with the highest standing, or nobody while all four are level.
+pub fn front_runners(seen: Outlook) -> List<Captain> {
+  highest = leaders(with_holds_landed(seen))
+  if highest.size == captain_count { [] } else { highest }
+}
+
+fn with_holds_landed(seen: Outlook) -> Outlook {
+  letters = seen.letters.map(it => {
+    if it is some(letter) and letter.place is :hold(carrier) {
+      some(Letter { ..letter, place: :destination(carrier) })
+    } else {
+      it
+    }
+  })
+
+  Outlook { ..seen, letters }
 }

@@ -41,3 +41,31 @@ test "wagers count toward the ranking and the winners" {
 
   expect ranking(seen) == [:bo, :ada, :cruz, :you] and leaders(seen) == [:bo]
 }
+
+fn standings(seen: Outlook) -> List<Int> { Captain.all.map(captain => standing(seen, captain)) }
+
+test "a letter counts toward two standings once it's picked up, and no more once it's landed" {
+  expect standings(seeing([mail(:you, :diary, each(:hand, :barrel)), none])) == [0, 0, 0, 0]
+  expect standings(seeing([mail(:you, :diary, each(:hold(:bo), :destination(:bo))), none]))
+    == [5, 0, 5, 0]
+}
+
+test "the front runners have the highest standing, whoever has landed the most" {
+  (landed, held) = (mail(:you, :note, :destination(:ada)), mail(:bo, :diary, :hold(:cruz)))
+  expect front_runners(seeing([landed, held])) == [:bo, :cruz]
+  expect front_runners(seeing([landed, held, mail(:ada, :note, :hold(:bo))])) == [:bo]
+}
+
+test "nobody is in front while all four are level" {
+  expect front_runners(seeing([])).is_empty()
+  expect front_runners(seeing([
+    mail(:you, :bill, :destination(:ada)),
+    mail(:bo, :bill, :hold(:cruz)),
+  ])).is_empty()
+}
+
+test "a settled wager counts toward a standing, which may be negative" {
+  lost = SeenWager { maker: :you, rival: :ada, week: 1, port: :lima, payout: -2 }
+  seen = Outlook { ..seeing([]), wagers: [lost] }
+  expect standings(seen) == [-2, 0, 0, 0] and front_runners(seen) == [:ada, :bo, :cruz]
+}

@@ -205,9 +205,9 @@ test "at the end, a right wager wins 13d less its week, and a wrong one costs 2d
 }
 
 // Every pickup ends in a delivery, so a purser who pays at each pickup and wager should reach the
-// same totals.
+// same totals. Until the end, the standings are what's been paid for pickups.
 test "any voyage ends with the totals that a purser would have paid" (seed: u64, luck: u64) {
-  var game = Voyage.new(seed), rng = random.new(luck), purses = [0; 4]
+  var game = Voyage.new(seed), rng = random.new(luck), purses = [0; 4], for_pickups = [0; 4]
   for turn in 0..48 {
     captain = Captain.all[turn % 4]
     rival = Captain.all[rng.below(4)]
@@ -217,12 +217,16 @@ test "any voyage ends with the totals that a purser would have paid" (seed: u64,
       purses[Int(captain)] += if leg == 3 { 12 - turn / 4 } else { -2 }
     }
 
+    expect Captain.all.map(other => postage.standing(game.outlook(captain), other)) == for_pickups
+
     moves = rules.allowed_moves(game.outlook(captain))
     move = rng.choice(moves) else panic("there's no move")
     if move is :pick_up(id) {
       letter = game.letters[id]
-      purses[Int(captain)] += letter.kind.postage
-      purses[Int(letter.writer)] += letter.kind.postage
+      for payee in [captain, letter.writer] {
+        purses[Int(payee)] += letter.kind.postage
+        for_pickups[Int(payee)] += letter.kind.postage
+      }
     }
 
     expect game.revealed_routes() is none
@@ -233,6 +237,7 @@ test "any voyage ends with the totals that a purser would have paid" (seed: u64,
   for viewer in Captain.all {
     seen = game.outlook(viewer)
     expect Captain.all.map(captain => postage.earnings(seen, captain).total()) == purses
+    expect Captain.all.map(captain => postage.standing(seen, captain)) == purses
   }
 }
 
