@@ -4,11 +4,11 @@ A card game for the terminal. You can't carry your own letters, so you work out 
 
 ```
  THE ISLAND MAIL BARREL         Your route: Lima > Acapulco > Honolulu > Manila
-      ╭── Monterey ──── Acapulco ──╮      ─ Week 4 of 12 ─── postage and cargo ─
-      │     A C            2       │      >You    3d  Manila
-  Honolulu      _\|/_  ┌──┐     Panama     Ada    3d  Monterey Monterey
-     3           /|\   ╞══╡        │       Bo     0d  Manila
-   Manila         |    ╞══╡      Lima      Cruz   0d  Monterey
+      ╭── Monterey ──── Acapulco ──╮      ─ Week 4 of 12 ── standing and cargo ─
+      │     A C            2       │      > You   12d Manila
+  Honolulu      _\|/_  ┌──┐     Panama      Ada   13d Monterey Monterey
+     3           /|\   ╞══╡        │       *Bo    15d Manila
+   Manila         |    ╞══╡      Lima       Cruz  14d Monterey
     4 B       ▄▄█████▄▄████▄▄     y       ─ Logbook from week 3 ──── ↑↓ scroll ─
    Sydney    ~\Y/~\A/~\B/~\C/~  Chiloe     Bo left a poem for Panama
       │                            │       Cruz wagered on your home
@@ -52,6 +52,13 @@ A delivery pays the letter's postage, 2d to 5d, to both its writer and its carri
 Your fourth port is home, and you only go there after the last week, when every ship finishes its route and delivers all that it holds.
 
 `l` shows the lookout's odds, which are the guesses that the computer captains leave mail by. Up and Down scroll the logbook, during the voyage and after it. Space hurries the rivals' turns, `?` shows the rules, `q` quits, and `n` starts another voyage once this one is over.
+
+### Standings
+Beside the chart is each captain's standing, and the ports that their cargo is for. A standing is the total they'd finish with if the voyage ended now, leaving out wagers that are still sealed. Every letter in a hold is sure to be delivered, so it counts for its writer and its carrier as soon as it's picked up, and landing it adds nothing more. Letters in hands and in the barrel count for nothing.
+
+Wagers only count once the voyage is over, since a standing would otherwise give away whether one is right. Each standing is then that captain's final total, so the lead can change at the very end.
+
+`*` marks the highest standing, or each of them in a tie, and nobody has it while all four are level. `>` marks whose turn it is.
 
 ### Wagers
 On your turn, before you move, you may name a rival's home. Press `p` for a wager slip, `a`, `b` or `c` for the rival, and a digit for the port, from `1` for Acapulco clockwise to `0` for Monterey. Enter seals it, and Esc leaves without it. A wager doesn't use your turn. You get one on each rival in a voyage, and it's final. Yours are listed just above the barrel.

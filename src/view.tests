@@ -100,11 +100,11 @@ test "the board shows your route, and what each ship has been seen to do" {
   var game = Sitting.new()
   expect game.press("c g s").lines()[..12] == [
     ` THE ISLAND MAIL BARREL         Your route: Lima > Acapulco > Honolulu > Manila`,
-    `      ╭── Monterey ──── Acapulco ──╮      ─ Week 3 of 12 ─── postage and cargo ─`,
-    `      │     A C            2       │       You    3d  Manila`,
-    `  Honolulu      _\|/_  ┌──┐     Panama    >Ada    3d  Monterey Monterey`,
-    `     3           /|\   ╞══╡        │       Bo     0d  Manila`,
-    `   Manila         |    ╞══╡      Lima      Cruz   0d  Monterey`,
+    `      ╭── Monterey ──── Acapulco ──╮      ─ Week 3 of 12 ── standing and cargo ─`,
+    `      │     A C            2       │        You   12d Manila`,
+    `  Honolulu      _\|/_  ┌──┐     Panama    > Ada   13d Monterey Monterey`,
+    `     3           /|\   ╞══╡        │       *Bo    15d Manila`,
+    `   Manila         |    ╞══╡      Lima       Cruz  14d Monterey`,
     `    4 B       ▄▄█████▄▄████▄▄    \Y/      ─ Logbook from week 2 ──── ↑↓ scroll ─`,
     `   Sydney    ~~~~~\A/~\B/~\C/~  Chiloe     Bo wagered on your home`,
     `      │                            │       Bo left a diary for Monterey`,
@@ -211,9 +211,7 @@ test "any moves can be typed, and end with the right ranking, totals and winners
     row =
       "{captain.title} {ports} {wrote}d {carried}d {if net > 0 { "+" } else { "" }}{net}d {total}d"
     expect lines[13 + 2 * place].words().list().join(" ") == if is_winner { "* {row}" } else { row }
-    expect lines[2 + Int(captain)].contains(
-      "{captain.title.pad_end(5)}{"{wrote + carried}d".pad_start(4)}"
-    )
+    expect lines[2 + Int(captain)].contains("{captain.title.pad_end(5)}{"{total}d".pad_start(4)}")
     expect lines[prompt_row].contains(captain.title) == is_winner
   }
 
@@ -648,8 +646,7 @@ test "each computer captain wagers as soon as it's sure enough" {
     "9 Bo Cruz Acapulco +4d",
   ]
   expect game.read_totals() == ["* Cruz +7d 42d", "Bo +2d 34d", "Ada +3d 31d", "You 0d 5d"]
-  expect List.filled_by(4, row => cells(screen, 43, 2 + row, 9))
-    == ["You    5d", "Ada   28d", "Bo    32d", "Cruz  35d"]
+  expect standings(screen) == "You 5d, Ada 31d, Bo 34d, *Cruz 42d"
 }
 
 test "your wagers pay nothing until the end, and change nothing that rivals do" {
@@ -708,6 +705,109 @@ test "rivals wager on you too, within their usual pause, and at no cost to you" 
   expect game.read_wagers().filter(line => line.contains("You"))
     == ["1 Ada You Manila +12d", "2 Bo You Manila +11d"]
   expect game.read_totals().has("You 0d {game.purse(:you).0}d")
+}
+
+// Reads the four standings, with their marks, from beside the chart.
+fn standings(screen: Str) -> Text {
+  List.filled_by(4, row => cells(screen, 42, 2 + row, 11).words().list().join(" ")).join(", ")
+}
+
+test "a letter counts as soon as it's in a hold, and nobody has the * while all are level" {
+  var game = Sitting.new()
+  expect standings(game.screen()) == "> You 0d, Ada 0d, Bo 0d, Cruz 0d"
+  expect standings(game.press("w ")) == "> You 5d, Ada 5d, Bo 5d, Cruz 5d"
+}
+
+test "the * marks the highest standing, or each in a tie, and leaves room for a full hold" {
+  var game = Sitting.new()
+  expect standings(game.press("w w ")) == "> You 5d, Ada 10d, *Bo 15d, Cruz 10d"
+  screen = game.press("w ")
+  expect standings(screen) == "> You 5d, *Ada 15d, *Bo 15d, *Cruz 15d"
+  expect cells(screen, 42, 3, 38) == " *Ada   15d Monterey Monterey Honolulu"
+}
+
+test "your pickup counts before Ada moves, and your row can have both marks" {
+  var game = Sitting.new()
+  expect standings(game.press("g")) == "*You 5d, > Ada 0d, Bo 0d, *Cruz 5d"
+  expect standings(game.press(" ")) == ">*You 10d, Ada 5d, Bo 4d, Cruz 9d"
+}
+
+test "landing a letter adds nothing to a standing" {
+  var game = Sitting.new()
+  expect standings(game.press("c ")) == ">*You 8d, *Ada 8d, Bo 5d, Cruz 5d"
+  screen = game.press("s")
+  expect screen.contains("You sailed to Lima, landing 3d")
+  expect standings(screen) == "*You 8d, >*Ada 8d, Bo 5d, Cruz 5d"
+}
+
+test "a letter that you leave counts for nothing until it's taken" {
+  var game = Sitting.new()
+  expect standings(game.press("4a")) == "You 0d, > Ada 0d, Bo 0d, Cruz 0d"
+  expect standings(game.press(" ")) == ">*You 10d, Ada 5d, *Bo 10d, Cruz 5d"
+}
+
+test "both last pages have the totals as standings, and the next voyage starts level" {
+  var game = Sitting.new()
+  for keys in ["w ".repeat(12), "p"] {
+    expect standings(game.press(keys)) == "You 5d, Ada 31d, Bo 34d, *Cruz 42d"
+  }
+
+  expect standings(game.press("n")) == "> You 0d, Ada 0d, Bo 0d, Cruz 0d"
+}
+
+// In voyage 3 the first three wagers are right, and the other three are wrong.
+test "the standings don't say whether a wager is right until the voyage is over" {
+  (wagers, at_the_end) = each(
+    ("pa2\rpb5\rpc7\r", "*You 38d, Ada 14d, Bo 16d, Cruz 36d"),
+    ("pa3\rpb3\rpc3\r", "You -4d, Ada 14d, Bo 16d, *Cruz 36d"),
+  )
+  var game = Sitting.new(3), without = Sitting.new(3)
+  _ = game.press(wagers)
+  for _ in 0..12 {
+    expect standings(game.screen()) == standings(without.screen())
+    _ = (game.press("w "), without.press("w "))
+  }
+
+  expect standings(game.screen()) == at_the_end
+}
+
+// Returns what `standings` should read, going by the logbook's pickups and the real routes.
+fn Sitting.true_standings(self) -> Text {
+  turn = @app.seen().turn()
+  pence = Captain.all.map(captain => {
+    (wrote, carried) = @purse(captain)
+    wrote + carried + if turn is none { @net(captain) } else { 0 }
+  })
+
+  rows = Captain.all.map(captain => {
+    own = pence[Int(captain)]
+    is_in_front = pence.max() == own and pence.min() != own
+    (arrow, star) = (if turn == captain { ">" } else { " " }, if is_in_front { "*" } else { " " })
+    "{"{arrow}{star}{captain.title} {own}d".trim()}"
+  })
+
+  rows.join(", ")
+}
+
+test "the standings and their marks are true after every captain's turn" (seed: u64, luck: u64) {
+  set_time_limit(120s)
+  var game = Sitting.new(seed), rng = random.new(luck)
+  for _ in 0..12 {
+    if rng.below(4) == 0 {
+      _ = game.press("p{Char("abc"[rng.below(3)])}{rng.below(10)}\r{escape}")
+    }
+
+    seen = game.app.seen()
+    move = rng.choice(rules.allowed_moves(seen)) else panic("there's no move")
+    _ = game.press(keys_for(seen, if rng.below(2) == 0 { move } else { rival.choose(seen) }))
+    expect standings(game.screen()) == game.true_standings()
+    for _ in 0..3 {
+      game.session.advance(rival_pause)
+      expect standings(game.screen()) == game.true_standings()
+    }
+  }
+
+  expect game.app.seen().turn() is none
 }
 
 // Two games that differ only in the seed, and in rivals' routes, hands and sealed ports.

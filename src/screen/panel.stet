@@ -12,16 +12,18 @@ const left = 42
 const width = ink.board_columns - left
 const log_lines = 5
 
-// Shows each captain's postage so far, and the ports that their cargo is for.
+// Shows each captain's standing, and the ports that their cargo is for.
 pub fn draw_captains(edit frame: Frame, seen: Outlook) {
   ink.heading(edit frame, left, 1, width, "Week {seen.week()} of {week_count}")
-  frame.put(left + 18, 1, " postage and cargo ", ink.faint)
+  frame.put(left + 17, 1, " standing and cargo ", ink.faint)
+  front_runners = postage.front_runners(seen)
   for captain in Captain.all {
     row = 2 + Int(captain)
     if seen.turn() == captain { frame.put(left, row, ">", ink.strong_tint(captain)) }
-    pence = "{postage.earnings(seen, captain).postage()}d"
+    if front_runners.has(captain) { frame.put(left + 1, row, "*", ink.strong_tint(captain)) }
+    pence = "{postage.standing(seen, captain)}d"
     frame.put(
-      left + 1,
+      left + 2,
       row,
       "{captain.title.pad_end(5)}{pence.pad_start(4)}",
       ink.strong_tint(captain),

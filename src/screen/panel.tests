@@ -1,0 +1,18 @@
+import ../mail { Letter, Place }
+import ../voyage { Voyage }
+
+fn diary(port: Port, place: Place) -> Letter? { Letter { writer: :ada, port, kind: :diary, place } }
+
+test "there's room for the last week, both marks, three digits and the longest cargo" {
+  letters = List.filled(17, diary(:lima, :destination(:cruz)))
+    + List.filled(3, diary(:acapulco, :hold(:cruz)))
+  var frame = Frame.new((80, 24))
+  draw_captains(edit frame, Outlook { ..Voyage.new(0).outlook(:you), letters, turns_taken: 47 })
+  expect frame.text().lines()[1..6].map(line => "{line[left..]}") == [
+    "─ Week 12 of 12 ─ standing and cargo ─",
+    "  You    0d",
+    " *Ada  100d",
+    "  Bo     0d",
+    ">*Cruz 100d Acapulco Acapulco Acapulco",
+  ]
+}
