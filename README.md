@@ -91,6 +91,12 @@ Computer captains wager too, on you and on each other. A port's chance is the sh
 - A captain who has made no wrong wager keeps all their postage, whatever the others wager.
 - The ranking has each captain once, in order of their totals, and the winners are exactly those with the most.
 
+**Standings**
+- While the voyage lasts, a captain's standing is exactly the postage on the letters that they wrote or carried, in holds or delivered, each counted once. Wagers don't affect it.
+- Until the voyage's last move, a pickup adds its postage to the standings of its writer and its carrier, and no other move changes any.
+- Once the voyage is over, each standing is that captain's final total.
+- The captains who get the `*` are exactly those with the highest standing, unless all four are level, when nobody does. Drawing it is only tested.
+
 **Guesses and computer captains**
 - The evidence about a ship is exactly its pickups and sailings. A guess is the share of the routes that fit them which have the port ahead, rounded up. It's never 0 for a port that's really ahead.
 - What a captain knows doesn't depend on rivals' routes, the letters in their hands, their sealed ports or the luck to come, until the wagers are opened at the end. A computer captain is handed its own view, and the wagers and the move that it chooses from that are the ones that are made, wagers first.
@@ -115,4 +121,4 @@ Computer captains wager too, on you and on each other. A port's chance is the sh
 - That a computer captain sees a use in leaving a letter just when a rival could pick it up, going by their turns and the room in their hold. That's compared with playing the voyage out.
 - How computer captains weigh pickups and sailings against drops, that rivals' other mail doesn't break their ties, and that they earn more by watching.
 - That keys, pauses and the letters that you're dealt in port give no secret away. Two voyages with different secrets are played side by side, and their whole screens are compared after every key and move.
-- The rest of the interface: that each legal move and wager can be typed, that no key makes a move while the slip is open, that rivals take their turns, the cards and the chart's marks, the logbook's words and scrolling, the odds, wagers, totals and winners as they're shown, quitting, choosing a seed, and that `n` only works once a voyage is over.
+- The rest of the interface: that each legal move and wager can be typed, that no key makes a move while the slip is open, that rivals take their turns, the cards and the chart's marks, the logbook's words and scrolling, the odds, standings, wagers, totals and winners as they're shown, quitting, choosing a seed, and that `n` only works once a voyage is over.

@@ -98,6 +98,12 @@ pub fn standing(seen: Outlook, captain: Captain) -> Int {
 
 // Returns the captains with the highest standing, or nobody while all four are level.
 pub fn front_runners(seen: Outlook) -> List<Captain> {
+  claim every captain: Captain {
+    result.has(captain)
+      == ((every other: Captain { standing(seen, other) <= standing(seen, captain) })
+        and any other: Captain { standing(seen, other) < standing(seen, captain) })
+  }
+
   highest = leaders(with_holds_landed(seen))
   if highest.size == captain_count { [] } else { highest }
 }

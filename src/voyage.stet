@@ -239,6 +239,71 @@ pub proof fn only_wrong_wagers_cost(game: Voyage, viewer: Captain, captain: Capt
   claim earned.total() >= earned.postage()
 }
 
+// Whoever adds it up, a standing counts each letter that the captain wrote or carried once, from
+// when it's picked up. Wagers are left out until the end, when it's the captain's final total.
+pub proof fn standings_are_true(game: Voyage, viewer: Captain, captain: Captain) {
+  spec seen = game.outlook(viewer)
+  claim if game.turns_taken < turn_count {
+    postage.standing(seen, captain) == game.letters.sum(letter => credit(letter, captain))
+  } else {
+    postage.standing(seen, captain) == postage.earnings(seen, captain).total()
+  }
+}
+
+spec fn credit(letter: Letter, captain: Captain) -> Int {
+  match letter.place {
+    :hold(carrier) | :destination(carrier) if carrier == captain or letter.writer == captain =>
+      letter.kind.postage
+    else => 0
+  }
+}
+
+// Before the end, a pickup adds the letter's postage to two standings, and no other move changes
+// any. So none ever falls, and landing a letter doesn't count it again. This is only here to be
+// proved.
+pub fn only_pickups_change_standings(
+  edit game: Voyage,
+  mover: Captain,
+  move: Move,
+  captain: Captain,
+) {
+  claim if succeeds and game.turns_taken < turn_count {
+    postage.standing(game.outlook(:you), captain)
+      == postage.standing((old game).outlook(:you), captain)
+        + gain((old game).letters, mover, move, captain)
+  }
+
+  spec before = game
+  game.play(mover, move)
+  proof standings_are_true(before, :you, captain)
+  proof standings_are_true(game, :you, captain)
+  spec gained = gain(before.letters, mover, move, captain)
+  spec was = before.letters.map(letter => credit(letter, captain))
+  spec now = game.letters.map(letter => credit(letter, captain))
+  prove every id in was.size..now.size { now[id] == 0 }
+  prove now[was.size..].sum() == 0
+  prove now == now[..was.size] + now[was.size..]
+  prove if move is :pick_up(id) {
+    now == was.with_item_at(id, was[id] + gained)
+  } else {
+    now[..was.size] == was
+  }
+
+  prove now.sum() == was.sum() + gained
+  prove game.letters.sum(letter => credit(letter, captain))
+    == before.letters.sum(letter => credit(letter, captain)) + gained
+}
+
+spec fn gain(letters: [Letter], mover: Captain, move: Move, captain: Captain) -> Int {
+  if move is :pick_up(id)
+      and letters.get(id) is some(letter)
+      and (captain == mover or captain == letter.writer) {
+    letter.kind.postage
+  } else {
+    0
+  }
+}
+
 spec fn is_secret(letter: Letter, from: Captain) -> Bool {
   letter.place is :hand and letter.writer != from
 }
