@@ -76,14 +76,14 @@ Computer captains wager too, on you and on each other. A port's chance is the sh
 ## What's proved
 **Letters and moves**
 - Every letter is in exactly one hand, barrel, hold or destination. No move loses or rewrites one, and a delivery is final.
-- A move moves just the letters that it names. Sailing delivers just that ship's mail for its next port, the last move of the voyage delivers what's left in the holds, and nothing else delivers. New letters are only written in port, where they fill the hand.
+- A drop, a swap or a pickup moves only the letters that were chosen. Sailing delivers just that ship's mail for its next port, the last move of the voyage delivers what's left in the holds, and nothing else delivers. New letters are only written in port, where they fill the hand.
 - Nobody carries their own letter, and no hand, hold or share of the barrel goes over its limit. A letter in a hold is for a port that's ahead of that ship.
 - Every legal move is accepted, and no other. A refused move changes nothing.
 - Captains move in turn, the one whose turn it is always has a move, and each move brings the end one turn closer. A voyage changes only by moves and wagers, and each gets one entry in the logbook. The next voyage is the deal of the next seed, with an empty logbook and no wagers.
 
 **Wagers**
 - A wager is accepted just when it's its maker's turn, and it's their first on that rival. It's recorded as it was made, and never changes.
-- It changes nothing else: no letter, postage, evidence or luck to come, and not whose turn it is.
+- It doesn't use the turn, and it changes no letter, postage, guess or later deal of letters.
 - It pays nothing until the voyage ends. Then it's settled against the real route, for 13d less its week or a loss of 2d.
 
 **Totals**
@@ -98,19 +98,21 @@ Computer captains wager too, on you and on each other. A port's chance is the sh
 - The captains who get the `*` are exactly those with the highest standing, unless all four are level, when nobody does. Drawing it is only tested.
 
 **Guesses and computer captains**
-- The evidence about a ship is exactly its pickups and sailings. A guess is the share of the routes that fit them which have the port ahead, rounded up. It's never 0 for a port that's really ahead.
-- What a captain knows doesn't depend on rivals' routes, the letters in their hands, their sealed ports or the luck to come, until the wagers are opened at the end. A computer captain is handed its own view, and the wagers and the move that it chooses from that are the ones that are made, wagers first.
-- On its turn, it always finds an allowed move, and none that it values more. Beyond the pickups that it saw, rivals' letters don't affect a move's value, unless the move picks that very letter up.
-- When it leaves a letter, that's the one that its guesses and the postage favor most, and for a port that some rival with a turn left may be bound for. It takes back the one that they favor least, and doesn't wait when it could leave better mail. Only rivals who could take a letter in time count toward that, and finding them is only tested.
-- It wagers on a likeliest port, just when the exact chance is good enough for that captain, and in seating order. Pickups and sailings are its only evidence. Wagers affect neither that nor the value of a move.
+- The evidence about a ship is exactly its pickups and sailings. Of the routes that fit those, a guess is the share that have the port still ahead, rounded up. It's never 0 for a port that's really ahead.
+- Computer captains don't peek. Each chooses its wagers and then its move from its own view, which leaves out rivals' routes, hands and sealed ports, and letters that are yet to be dealt.
+- A computer captain always makes an allowed move, and one that it values most. Rivals' letters affect that value only through the pickups that it saw, or when it would pick one up itself. Wagers don't affect it.
+- It rates each of its letters by the postage and its guesses about the rivals who could take it in time. It leaves only its best, takes back only its worst, and doesn't wait when it could leave better mail. Finding those rivals is only tested.
+- It only leaves mail for a port that some rival with a turn left may be bound for.
+- It wagers on a likeliest port, just when the exact chance is good enough for that captain, and in seating order. That chance comes from pickups and sailings alone, and never from anyone's wagers.
 
 **Secrets**
 - The real routes are revealed when the voyage ends, and no sooner.
-- Until then, two games that differ only in what's hidden from you draw the same screen, cell for cell. That covers the seed, rivals' routes, hands and sealed ports, and whether any wager is right.
-- Two deals that show you the same route and letters start as such games. They stay alike, logbook and refusals included, for as long as the same moves are made in both and turn up the same letters and ports, you make the same wagers, and rivals wager on the same ships at the same times.
+- Until then, the screen doesn't show the seed, rivals' routes, hands or sealed ports, or whether any wager is right. Two games that differ only in those draw the same screen, cell for cell.
+- The logbook and refusals give nothing more away. Two deals that show you the same route and letters look the same for as long as you see the same moves, letters, ports and wagers in both.
 
 ## Where the proofs stop
-- They take the limits, the twelve weeks, the postage rates and the ports of each route from the same definitions as the game does. Tests check those against this page.
+- A secret that isn't shown can still be worked out. Computer captains wager by the rule above, so the same sums give you their sealed ports, and Cruz's wagers are always right. And `n` deals the seed after the one that you've just been shown, so you could look that deal up with `--seed`.
+- The proofs take the limits, the twelve weeks, the postage rates and the ports of each route from the same definitions as the game does. Tests check those against this page.
 - They stop short of the keyboard and the timers, and they don't say that the screen is right, only that it keeps secrets.
 - They're about calls that return. Choosing a computer captain's move is proved not to crash. Elsewhere, indexes and assumptions such as "everyone sees a dropped letter" are checked as the game runs.
 
@@ -121,4 +123,4 @@ Computer captains wager too, on you and on each other. A port's chance is the sh
 - That a computer captain sees a use in leaving a letter just when a rival could pick it up, going by their turns and the room in their hold. That's compared with playing the voyage out.
 - How computer captains weigh pickups and sailings against drops, that rivals' other mail doesn't break their ties, and that they earn more by watching.
 - That keys, pauses and the letters that you're dealt in port give no secret away. Two voyages with different secrets are played side by side, and their whole screens are compared after every key and move.
-- The rest of the interface: that each legal move and wager can be typed, that no key makes a move while the slip is open, that rivals take their turns, the cards and the chart's marks, the logbook's words and scrolling, the odds, standings, wagers, totals and winners as they're shown, quitting, choosing a seed, and that `n` only works once a voyage is over.
+- The rest of the interface: that each legal move and wager can be typed, that no key makes a move while the slip is open, that rivals take their turns, the cards and the chart's marks, the logbook's words and scrolling, the odds, standings, wagers, revealed routes, totals and winners as they're shown, quitting, choosing a seed, and that `n` only works once a voyage is over.
