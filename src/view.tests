@@ -547,9 +547,52 @@ test "p abandons a half-chosen swap" {
   expect game.press("3p").contains("Wager slip") and game.press(escape) == board
 }
 
-test "the slip only opens on your turn" {
+// Lets this many rivals take their turns, each after its usual pause.
+fn Sitting.watch_rivals(edit self, count: Size) -> Text {
+  for _ in 0..count {
+    @session.advance(rival_pause)
+    _ = @screen()
+  }
+
+  @screen()
+}
+
+test "p on a rival's turn hurries the rivals, and opens the slip on your turn" {
+  (moved, looking) = each((0, "Ada"), (1, "Bo"), (2, "Cruz"))
+  var game = Sitting.new(), in_turn = Sitting.new(), burst = Sitting.new()
+  _ = game.press("w")
+  expect game.watch_rivals(moved).contains("{looking} is looking")
+  screen = game.press("p")
+  expect screen.contains("A wager made in week 2 wins 11d") and game.app.seen().turn() == :you
+  expect game.watch_rivals(3) == screen
+
+  sealed = game.press("b3\r")
+  expect game.last_entry() == "You wagered on Bo's home: Lima"
+  expect sealed.contains("Your turn.") and game.app.seen().letters_in(:hand).size == 5
+  expect sealed == in_turn.press("w pb3\r") and sealed == burst.press("wpb3\r")
+}
+
+test "leaving a slip that you opened early is the same as hurrying the rivals" {
+  var game = Sitting.new(), hurried = Sitting.new()
+  expect game.press("wp{escape}") == hurried.press("w ")
+  expect game.app.slip is none and game.app.seen().wagers.is_empty()
+}
+
+test "p does nothing while the voyage is paused" {
   var game = Sitting.new()
-  expect game.press("wp").contains("It isn't your turn.") and game.app.slip is none
+  _ = game.press("w")
+  pause = each("?", "q", "")
+  if pause.is_empty() { game.session.resize((60, 20)) }
+  paused = game.press(pause)
+  expect game.press("p") == paused and game.app.log.size == 1 and game.app.slip is none
+}
+
+test "p is refused once you have no turn to come, and hurries nobody" {
+  var game = Sitting.new()
+  expect game.press("w ".repeat(11) + "wp").contains("It isn't your turn.")
+  expect game.app.slip is none and game.app.seen().turn() == :ada
+  expect game.watch_rivals(3).contains("Every route revealed")
+  expect game.read_totals() == ["* Cruz +7d 42d", "Bo +2d 34d", "Ada +3d 31d", "You 0d 5d"]
 }
 
 test "the slip keeps its choices while you look at the evidence or the rules, or nearly quit" {
