@@ -595,6 +595,46 @@ test "p is refused once you have no turn to come, and hurries nobody" {
   expect game.read_totals() == ["* Cruz +7d 42d", "Bo +2d 34d", "Ada +3d 31d", "You 0d 5d"]
 }
 
+// Plays any moves in your seat until this many turns have been taken, one at a time.
+fn Sitting.play_turns(edit self, count: Size, edit rng: random.Rng) {
+  for _ in 0..count {
+    seen = @app.seen()
+    move = rng.choice(rules.allowed_moves(seen))
+    _ = if move is some(own) { @press(keys_for(seen, own)) } else { @watch_rivals(1) }
+  }
+}
+
+// Presses a key, or lets time pass, or both. Esc isn't among the keys.
+fn Sitting.fumble(edit self, edit rng: random.Rng) -> Text {
+  keys = "1234567890abcdefghswpnl?\r\r ".char_list().map(key => "{key}") + [up, down, ""]
+  @session.advance(rival_pause * rng.below(3) / 2)
+  _ = @screen()
+  @press(keys[rng.below(keys.size)])
+}
+
+test "whenever you press p with a turn to come, that turn is kept until you seal or leave" (
+  seed: u64,
+  luck: u64,
+) {
+  set_time_limit(120s)
+  var game = Sitting.new(seed), rng = random.new(luck)
+  turns = rng.below(45)
+  game.play_turns(turns, edit rng)
+  var hurried = copy game
+  expect game.press("p") == hurried.press(" p")
+
+  next_turn = turns.round_up(4)
+  expect game.screen().contains("A wager made in week {next_turn / 4 + 1} ")
+  entries = game.app.log.size
+  for _ in 0..30 {
+    _ = game.fumble(edit rng)
+    expect game.app.seen().turns_taken == next_turn
+    has_sealed = game.app.log.size > entries
+    expect (game.app.slip is none) == has_sealed
+    if has_sealed { break }
+  }
+}
+
 test "the slip keeps its choices while you look at the evidence or the rules, or nearly quit" {
   var game = Sitting.new()
   screen = game.press("w w pa7")
