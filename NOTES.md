@@ -15,6 +15,7 @@
 9. Each wager is settled exactly once, when the voyage ends, as it was made and against the real route. A right one wins 13d less its week, and a wrong one costs 2d. It moves no letter and changes nobody's postage, and the rival neither pays nor gains.
 10. No letter counts twice toward one captain's standing. It counts for its writer and its carrier from when it's picked up, and landing it adds nothing.
 11. Once the voyage is over, each standing is that captain's final total.
+12. Once `p` has opened the slip, on my turn or just before it, no key makes a move until I seal it or leave it.
 
 ## Other rules
 - There's one barrel. A ship sails from it to the next port on its route, and is back for its next turn.

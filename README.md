@@ -63,6 +63,8 @@ Wagers only count once the voyage is over, since a standing would otherwise give
 ### Wagers
 On your turn, before you move, you may name a rival's home. Press `p` for a wager slip, `a`, `b` or `c` for the rival, and a digit for the port, from `1` for Acapulco clockwise to `0` for Monterey. Enter seals it, and Esc leaves without it. A wager doesn't use your turn. You get one on each rival in a voyage, and it's final. Yours are listed just above the barrel.
 
+On a rival's turn, `p` hurries the rivals as Space does, and opens the slip on your turn, so the wager counts for that turn's week. After your move in week 12 it's refused, since you have no turn to come.
+
 Everyone sees who wagered on whom and when, but only its maker sees the port. When the voyage ends, a right wager wins 13d less its week, from 12d for week 1 down to 1d for week 12. A wrong one costs 2d, so a total may be negative. The rival neither pays nor gains. `p` then shows every wager and its result.
 
 Computer captains wager too, on you and on each other. A port's chance is the share of the routes fitting that ship's pickups and sailings which end there. Each captain names the likeliest port, alphabetically first in a tie, on its first turn when the chance is good enough:
@@ -123,4 +125,4 @@ Computer captains wager too, on you and on each other. A port's chance is the sh
 - That a computer captain sees a use in leaving a letter just when a rival could pick it up, going by their turns and the room in their hold. That's compared with playing the voyage out.
 - How computer captains weigh pickups and sailings against drops, that rivals' other mail doesn't break their ties, and that they earn more by watching.
 - That keys, pauses and the letters that you're dealt in port give no secret away. Two voyages with different secrets are played side by side, and their whole screens are compared after every key and move.
-- The rest of the interface: that each legal move and wager can be typed, that no key makes a move while the slip is open, that rivals take their turns, the cards and the chart's marks, the logbook's words and scrolling, the odds, standings, wagers, revealed routes, totals and winners as they're shown, quitting, choosing a seed, and that `n` only works once a voyage is over.
+- The rest of the interface: that each legal move and wager can be typed, that `p` opens the slip whenever you have a turn to come, that no key makes a move while it's open, that rivals take their turns, the cards and the chart's marks, the logbook's words and scrolling, the odds, standings, wagers, revealed routes, totals and winners as they're shown, quitting, choosing a seed, and that `n` only works once a voyage is over.

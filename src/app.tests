@@ -86,3 +86,22 @@ pub fn disguise_choice(edit twin: App, real: App, mover: Captain, edit rng: rand
 
   twin.voyage = real.voyage
 }
+
+// The same, for every wager and move that the computer captains choose before your next turn.
+pub fn disguise_round(edit twin: App, real: App, edit rng: random.Rng) {
+  later = after_rivals(real)
+  for _ in 0..20 {
+    twin.voyage = disguised(real.voyage, later.voyage, edit rng)
+    if after_rivals(twin).log.map(entry => entry.deed) == later.log.map(entry => entry.deed) {
+      return
+    }
+  }
+
+  twin.voyage = real.voyage
+}
+
+fn after_rivals(app: App) -> App {
+  var next = copy app
+  while next.rival_to_move() is not none { next.advance_rival() }
+  next
+}

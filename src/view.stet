@@ -109,16 +109,24 @@ fn handle_move_keys(edit app: App) {
 
   if ui.is_pressed(:char('s')) { app.attempt(:sail) }
   if ui.is_pressed(:char('w')) { app.attempt(:wait) }
-  if ui.is_pressed(:char('p')) { app.open_slip() }
+  if ui.is_pressed(:char('p')) { begin_wager(edit app) }
   if ui.is_pressed(:escape) { app.cancel() }
+}
+
+// The slip opens even if p comes early, or the keys that were meant for it would make a move.
+fn begin_wager(edit app: App) {
+  if app.seen().turns_left(:you) > 0 { hurry_rivals(edit app) }
+  app.open_slip()
 }
 
 fn pace_rivals(edit app: App) {
   // The timer is named after the turn, so each captain gets a whole pause.
   if ui.after("turn {app.log.size}", rival_pause) { take_rival_turn(edit app) }
-  if ui.is_pressed(:char(' ')) {
-    while app.rival_to_move() is not none { take_rival_turn(edit app) }
-  }
+  if ui.is_pressed(:char(' ')) { hurry_rivals(edit app) }
+}
+
+fn hurry_rivals(edit app: App) {
+  while app.rival_to_move() is not none { take_rival_turn(edit app) }
 }
 
 fn take_rival_turn(edit app: App) {

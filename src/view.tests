@@ -1,6 +1,6 @@
 // A Session runs the view with no terminal.
 import random
-import ./app { disguise_choice, disguise_move, force_move, outlook_of }
+import ./app { disguise_choice, disguise_move, disguise_round, force_move, outlook_of }
 import ./chart { Port }
 import ./guess
 import ./mail { Captain, Letter, Place }
@@ -927,7 +927,12 @@ test "the whole screen is the same all through two voyages with different secret
   while games.real.app.seen().turns_taken < 47 {
     disguise_move(edit games.twin.app, games.real.app, :you, :wait, edit rng)
     stray_keys = if games.real.app.log.is_empty() { "1alp?" } else { "12345abcdefghswlp?q" }
-    games.press("{Char(stray_keys[rng.below(stray_keys.size)])}{escape}")
+    stray_key = Char(stray_keys[rng.below(stray_keys.size)])
+    if stray_key == 'p' and games.real.app.seen().turns_left(:you) > 0 {
+      disguise_round(edit games.twin.app, games.real.app, edit rng)
+    }
+
+    games.press("{stray_key}{escape}")
 
     mover = games.real.app.seen().turn() else panic("it isn't over")
     seen = outlook_of(games.real.app, mover)

@@ -1,6 +1,6 @@
 // Types into the built program, PROGRAM, on a terminal of its own, and checks what it draws.
 //
-// It makes a wager and waits out one voyage. The tests in src/view.tests cover the other moves.
+// It makes two wagers and waits out one voyage. The tests in src/view.tests cover the other moves.
 import exec
 import net
 import settings
@@ -35,7 +35,9 @@ fn main() {
   wait_for(terminal, edit screen, "Your wagers: Ada Sydney")
   terminal.add("w".bytes)
   wait_for(terminal, edit screen, "Week 2 of 12")
-  terminal.add(" w".repeat(11).bytes)
+  terminal.add("wpb3\r".bytes)
+  wait_for(terminal, edit screen, "Your wagers: Ada Sydney, Bo Lima")
+  terminal.add(" w".repeat(10).bytes)
   wait_for(terminal, edit screen, "Every route revealed")
   terminal.add("p".bytes)
   wait_for(terminal, edit screen, "Every wager settled")
