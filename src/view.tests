@@ -65,6 +65,53 @@ test "dropping a third letter asks which to take back" {
   expect game.app.seen().left_by(:you).map(((_, letter)) => letter.port) == [:lima, :panama]
 }
 
+// Returns the whole screen with its styles, apart from the message.
+fn Sitting.all_but_the_message(edit self) -> List<List<Run>> {
+  var rows = @frame().runs()
+  _ = rows.remove(prompt_row)
+  rows
+}
+
+test "a key that's refused during a swap keeps the swap waiting" {
+  var game = Sitting.new()
+  _ = game.press("1")
+  waiting = game.all_but_the_message()
+  for key in ["c", "g"] {
+    screen = game.press(key)
+    expect screen.contains("You can only take back a letter that you wrote.")
+    expect screen.contains("╔[1]═════╗") and screen.ends_with(" a b take back  Esc cancel")
+    expect game.all_but_the_message() == waiting and game.app.log.is_empty()
+  }
+
+  expect game.press("a").contains("Ada is looking")
+  expect game.last_entry() == "You swapped in a note for Honolulu\nand took back a diary for Lima"
+}
+
+test "a sailing that's refused keeps the swap waiting too" {
+  var game = Sitting.new(0)
+  _ = game.press("s s s 1")
+  waiting = game.all_but_the_message()
+  expect game.press("s").contains("Only your home port is left. You'll sail there when the last")
+  expect game.all_but_the_message() == waiting
+  _ = game.press("a")
+  expect game.last_entry() == "You swapped in a bill for Monterey\nand took back a note for Manila"
+}
+
+test "after a refusal, the other keys do what they'd have done to the swap" {
+  (keys, entry) = each(
+    (["4", "a"], "You swapped in a diary for Manila\nand took back a diary for Lima"),
+    (["1", "b"], "You swapped in a note for Honolulu\nand took back a diary for Monterey"),
+    ([escape, "c"], "You took Ada's bill for Lima"),
+    (["p", "b3\r"], "You wagered on Bo's home: Lima"),
+    (["s", "a"], "You sailed to Lima"),
+    (["w", "a"], "You waited"),
+  )
+  var game = Sitting.new(), unrefused = Sitting.new()
+  _ = (game.press("1c"), unrefused.press("1"))
+  for key in keys { expect game.press(key) == unrefused.press(key) }
+  expect game.last_entry() == entry and game.app.swapping_in is none
+}
+
 test "the logbook shows both letters of a rival's swap" {
   var game = Sitting.new()
   screen = game.press("w ".repeat(7))
@@ -655,6 +702,18 @@ test "a port that's ruled out is accepted, and a second wager on that rival is r
 
   expect game.press(escape).contains("Your turn.") and game.app.seen().wagers == wagers
   expect game.press("w ".repeat(7)).lines()[19].ends_with("5d      0d    -2d    3d")
+}
+
+test "a rival who's refused leaves the slip as it was, and Enter waits for another pick" {
+  var game = Sitting.new()
+  _ = game.press("pa7\rpb3")
+  picked = game.all_but_the_message()
+  for key in ["a", "\r"] {
+    expect game.press(key).contains("already wagered on that rival")
+    expect game.all_but_the_message() == picked
+  }
+
+  expect game.press("b\r").contains("Your wagers: Ada Sydney, Bo Lima")
 }
 
 test "your wagers stay in view, whoever's turn it is" {
