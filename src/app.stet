@@ -50,6 +50,16 @@ pub type App {
       }
     }
   }
+  // A refusal leaves the voyage, the logbook, a half-chosen swap and the slip as they were. A port
+  // is never refused, but picking one leaves a rival's refusal showing.
+  claim every method except [pick_port] {
+    if @refusal is not none {
+      identical(@voyage, old @voyage)
+        and @log == old @log
+        and @swapping_in == old @swapping_in
+        and @slip == old @slip
+    }
+  }
 
 pub fn App.new(seed: u64) -> App {
   claim result.seed == seed and identical(result.voyage, Voyage.new(seed)) and result.log.is_empty()

@@ -682,6 +682,29 @@ test "whenever you press p with a turn to come, that turn is kept until you seal
   }
 }
 
+test "whatever key is refused, and whenever, it changes nothing but the message" (
+  seed: u64,
+  luck: u64,
+) {
+  set_time_limit(120s)
+  var game = Sitting.new(seed), rng = random.new(luck)
+  game.play_turns(rng.below(48), edit rng)
+
+  // Try each key as things stand, and then with a swap or a second wager begun, if one can be.
+  (first, second) = (Char("abc"[rng.below(3)]), Char("abc"[rng.below(3)]))
+  for begun in ["", " {rng.below(5) + 1}", " p{first}1\rp{second}"] {
+    _ = game.press(begun)
+    (rest, pause) = (game.all_but_the_message(), game.session.next_timeout())
+    for key in "12345abcdefghswp\r".chars {
+      var after = copy game
+      _ = after.press("{key}")
+      if after.app.refusal is not none and after.app.refusal != game.app.refusal {
+        expect after.all_but_the_message() == rest and after.session.next_timeout() == pause
+      }
+    }
+  }
+}
+
 test "the slip keeps its choices while you look at the evidence or the rules, or nearly quit" {
   var game = Sitting.new()
   screen = game.press("w w pa7")
