@@ -16,6 +16,7 @@
 10. No letter counts twice toward one captain's standing. It counts for its writer and its carrier from when it's picked up, and landing it adds nothing.
 11. Once the voyage is over, each standing is that captain's final total.
 12. Once `p` has opened the slip, on my turn or just before it, no key makes a move until I seal it or leave it.
+13. A refused key changes nothing but the message.
 
 ## Other rules
 - There's one barrel. A ship sails from it to the next port on its route, and is back for its next turn.
@@ -28,9 +29,9 @@
 - A computer captain leaves mail only for rivals who could still take it. They need a turn to do it in, and room in the hold, or time to make some by sailing to an earlier port.
 - `n` deals the voyage whose seed is one higher. The seed is shown when a voyage ends. Seeds are short enough to note down, so they're no defense against a player who looks a deal up.
 - `?` and `l` do nothing once a voyage is over.
-- While you're asked which letter to take back, `s` and `w` still make their moves, and `1` to `5` choose another letter to drop.
+- While you're asked which letter to take back, a refused key leaves the swap waiting. An allowed `s` or `w` still makes its move, `1` to `5` choose another letter to drop, and Esc or `p` abandons the swap. Each of those clears the refusal.
 - The wager slip covers the cards. Up, Down, `l`, `?` and `q` still work while it's open, and leave its choices as they were. Sealing a wager closes it.
-- Picking a rival you've already wagered on shows the refusal at once, and Enter seals nothing until you pick another.
+- Picking a rival you've already wagered on shows the refusal at once, and leaves your last pick marked. Enter seals nothing until you pick an allowed rival, which may be that one again.
 - Computer captains wager by their published rule, with no chance added, so a player who does the same sums can work out their sealed ports.
 - A computer captain's wagers and its move come together, after one pause.
 - A logbook that's scrolled back stays put while rivals move, and after a move that's refused. Up and Down bring it back if the lookout is covering it.

@@ -44,7 +44,7 @@ A delivery pays the letter's postage, 2d to 5d, to both its writer and its carri
 
 | Key | Move |
 |-|-|
-| `1` to `5` | Drop a letter in the barrel. If you have two there already, `a` or `b` then takes one back. |
+| `1` to `5` | Drop a letter in the barrel. If you have two there already, `a` or `b` then takes one back, or Esc cancels. |
 | `c` to `h` | Take a rival's letter for a port that's ahead on your route. Those have a double border. A hold has room for three. |
 | `s` | Sail to your next port and back. That delivers its mail and refills your hand to five, but you won't call there again. |
 | `w` | Wait. |
@@ -80,11 +80,11 @@ Computer captains wager too, on you and on each other. A port's chance is the sh
 - Every letter is in exactly one hand, barrel, hold or destination. No move loses or rewrites one, and a delivery is final.
 - A drop, a swap or a pickup moves only the letters that were chosen. Sailing delivers just that ship's mail for its next port, the last move of the voyage delivers what's left in the holds, and nothing else delivers. New letters are only written in port, where they fill the hand.
 - Nobody carries their own letter, and no hand, hold or share of the barrel goes over its limit. A letter in a hold is for a port that's ahead of that ship.
-- Every legal move is accepted, and no other. A refused move changes nothing.
+- Every legal move is accepted, and no other. A refused move changes nothing in the voyage or the logbook, and leaves a half-chosen swap waiting.
 - Captains move in turn, the one whose turn it is always has a move, and each move brings the end one turn closer. A voyage changes only by moves and wagers, and each gets one entry in the logbook. The next voyage is the deal of the next seed, with an empty logbook and no wagers.
 
 **Wagers**
-- A wager is accepted just when it's its maker's turn, and it's their first on that rival. It's recorded as it was made, and never changes.
+- A wager is accepted just when it's its maker's turn, and it's their first on that rival. It's recorded as it was made, and never changes. A refusal leaves the slip as it was.
 - It doesn't use the turn, and it changes no letter, postage, guess or later deal of letters.
 - It pays nothing until the voyage ends. Then it's settled against the real route, for 13d less its week or a loss of 2d.
 
@@ -125,4 +125,4 @@ Computer captains wager too, on you and on each other. A port's chance is the sh
 - That a computer captain sees a use in leaving a letter just when a rival could pick it up, going by their turns and the room in their hold. That's compared with playing the voyage out.
 - How computer captains weigh pickups and sailings against drops, that rivals' other mail doesn't break their ties, and that they earn more by watching.
 - That keys, pauses and the letters that you're dealt in port give no secret away. Two voyages with different secrets are played side by side, and their whole screens are compared after every key and move.
-- The rest of the interface: that each legal move and wager can be typed, that `p` opens the slip whenever you have a turn to come, that no key makes a move while it's open, that rivals take their turns, the cards and the chart's marks, the logbook's words and scrolling, the odds, standings, wagers, revealed routes, totals and winners as they're shown, quitting, choosing a seed, and that `n` only works once a voyage is over.
+- The rest of the interface: that each legal move and wager can be typed, that `p` opens the slip whenever you have a turn to come, that no key makes a move while it's open, that a refused key changes nothing on the screen but the message, that rivals take their turns, the cards and the chart's marks, the logbook's words and scrolling, the odds, standings, wagers, revealed routes, totals and winners as they're shown, quitting, choosing a seed, and that `n` only works once a voyage is over.

@@ -104,11 +104,10 @@ pub fn App.attempt(edit self, move: Move) {
     voyage: @voyage,
     log: @log,
     refusal: @refusal,
-    swapping_in: none,
+    swapping_in: if @refusal is none { none } else { old @swapping_in },
     log_top: if @refusal is none { none } else { old @log_top },
   })
 
-  @cancel()
   @play(:you, move) catch reason { @refusal = reason }
 }
 
@@ -125,18 +124,15 @@ pub fn App.cancel(edit self) { (@refusal, @swapping_in) = (none, none) }
 
 // Abandons any half-chosen swap.
 pub fn App.open_slip(edit self) {
-  @cancel()
   @refusal = rules.turn_refusal(@seen())
-  if @refusal is none { @slip = Slip {} }
+  if @refusal is none { (@swapping_in, @slip) = (none, Slip {}) }
 }
 
-// A rival who can't be wagered on is refused at once. They still replace the last pick, so that
-// Enter can't then seal a wager on someone else.
+// A rival who can't be wagered on is refused at once.
 pub fn App.pick_rival(edit self, ship: Captain) {
-  if edit @slip is some(slip) {
-    slip.rival = ship
-    @refusal = rules.wager_refusal(@seen(), ship)
-  }
+  slip = @slip else return
+  @refusal = rules.wager_refusal(@seen(), ship)
+  if @refusal is none { @slip = Slip { ..slip, rival: ship } }
 }
 
 pub fn App.pick_port(edit self, port: Port) {
@@ -145,16 +141,18 @@ pub fn App.pick_port(edit self, port: Port) {
 
 pub fn App.close_slip(edit self) { (@refusal, @slip) = (none, none) }
 
-// Makes the wager that's on the slip, if both its rival and its port have been picked.
+// Makes the wager that's on the slip, if both its rival and its port have been picked. After a
+// refusal it waits for another pick, since the rival on the slip isn't the one that was last named.
 pub fn App.seal_slip(edit self) {
-  claim if old @slip is some(Slip { rival: some(ship), port: some(port) }) {
+  claim if old @refusal is none
+      and old @slip is some(Slip { rival: some(ship), port: some(port) }) {
     identical(@voyage, after_wager(old @voyage, :you, ship, port))
   } else {
     identical(self, old self)
   }
 
+  if @refusal is not none { return }
   some(Slip { rival: some(ship), port: some(port) }) = @slip else return
-  @cancel()
   @wager(:you, ship, port) catch reason { @refusal = reason }
   if @refusal is none { @slip = none }
 }
@@ -197,7 +195,6 @@ pub fn App.advance_rival(edit self) {
   }
 
   captain = @rival_to_move() else return
-  @cancel()
   seen = @voyage.outlook(captain)
   if boldness.next_wager(seen) is some((ship, port)) {
     @wager(captain, ship, port) catch _ { panic("a computer captain makes only allowed wagers") }
@@ -211,12 +208,14 @@ pub fn App.advance_rival(edit self) {
 fn App.play(edit self, captain: Captain, move: Move) {
   before = @seen()
   @voyage.play(captain, move)
+  @cancel()
   @log.push(logbook.entry(captain, move, before, @seen()))
   if captain is :you { @log_top = none }
 }
 
 fn App.wager(edit self, maker: Captain, ship: Captain, port: Port) {
   @voyage.wager(maker, ship, port)
+  @cancel()
   @log.push(logbook.wager_entry(@seen()))
   if maker is :you { @log_top = none }
 }
