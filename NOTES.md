@@ -1,7 +1,7 @@
 # Notes
 
 ## Open questions
-- **Is it all right that a standing leaves wagers out until the voyage is over?** The ticket asks for the total that a captain would finish with if the voyage ended now, and that would include their wagers. But a standing that rose by 12d or fell by 2d would say at once whether a wager was right, and so give a rival's home away, which rule 6 forbids. So no wager counts until it's settled, not even one whose result you could work out, and the `*` can change hands at the end. Counting them sooner would mean giving up rule 6.
+None.
 
 ## Rules that must always hold
 1. Every letter is in exactly one hand, barrel, hold or destination. None is lost, copied or rewritten, and none moves unless it's dropped, taken back, picked up or delivered.

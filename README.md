@@ -4,7 +4,7 @@ A card game for the terminal. You can't carry your own letters, so you work out 
 
 ```
  THE ISLAND MAIL BARREL         Your route: Lima > Acapulco > Honolulu > Manila
-      ╭── Monterey ──── Acapulco ──╮      ─ Week 4 of 12 ── standing and cargo ─
+      ╭── Monterey ──── Acapulco ──╮      ─ Week 4 of 12  standing before wagers
       │     A C            2       │      > You   12d Manila
   Honolulu      _\|/_  ┌──┐     Panama      Ada   13d Monterey Monterey
      3           /|\   ╞══╡        │       *Bo    15d Manila
@@ -56,7 +56,7 @@ Your fourth port is home, and you only go there after the last week, when every 
 ### Standings
 Beside the chart is each captain's standing, and the ports that their cargo is for. A standing is the total they'd finish with if the voyage ended now, leaving out wagers that are still sealed. Every letter in a hold is sure to be delivered, so it counts for its writer and its carrier as soon as it's picked up, and landing it adds nothing more. Letters in hands and in the barrel count for nothing.
 
-Wagers only count once the voyage is over, since a standing would otherwise give away whether one is right. Each standing is then that captain's final total, so the lead can change at the very end.
+Wagers only count once the voyage is over, since a standing would otherwise give away whether one is right. Until then the heading says "before wagers", whether or not anyone has made one. At the end each standing is that captain's final total, so the lead can change at the very end.
 
 `*` marks the highest standing, or each of them in a tie, and nobody has it while all four are level. `>` marks whose turn it is.
 

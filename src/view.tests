@@ -147,7 +147,7 @@ test "the board shows your route, and what each ship has been seen to do" {
   var game = Sitting.new()
   expect game.press("c g s").lines()[..12] == [
     ` THE ISLAND MAIL BARREL         Your route: Lima > Acapulco > Honolulu > Manila`,
-    `      ╭── Monterey ──── Acapulco ──╮      ─ Week 3 of 12 ── standing and cargo ─`,
+    `      ╭── Monterey ──── Acapulco ──╮      ─ Week 3 of 12  standing before wagers`,
     `      │     A C            2       │        You   12d Manila`,
     `  Honolulu      _\|/_  ┌──┐     Panama    > Ada   13d Monterey Monterey`,
     `     3           /|\   ╞══╡        │       *Bo    15d Manila`,
@@ -377,6 +377,7 @@ test "whatever is pressed, the board shows each of your letters and all of the b
     expect screen.contains("settled") == (seen.turn() is none and game.app.shows_wagers)
     if game.app.mode is :rules or seen.turn() is none { continue }
 
+    expect screen.contains("standing before wagers") == not game.app.shows_guesses
     expect screen.contains("Wager slip") == (game.app.slip is not none)
     if game.app.slip is not none { continue }
 
@@ -918,6 +919,21 @@ test "both last pages have the totals as standings, and the next voyage starts l
   }
 
   expect standings(game.press("n")) == "> You 0d, Ada 0d, Bo 0d, Cruz 0d"
+}
+
+test "the heading says that standings are before wagers, until the voyage is over" {
+  var game = Sitting.new(4)
+  expect game.screen().contains("Week 1 of 12  standing before wagers")
+  screen = game.press("w ".repeat(11))
+  expect screen.contains("Week 12 of 12 standing before wagers")
+  expect standings(screen) == "> You 3d, Ada 11d, *Bo 23d, *Cruz 23d"
+  for keys in ["w ", "p"] {
+    last_page = game.press(keys)
+    expect standings(last_page) == "You 3d, Ada 9d, Bo 21d, *Cruz 30d"
+    expect not last_page.contains("before wagers")
+  }
+
+  expect game.press("n").contains("Week 1 of 12  standing before wagers")
 }
 
 // In voyage 3 the first three wagers are right, and the other three are wrong.

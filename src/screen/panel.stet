@@ -15,7 +15,12 @@ const log_lines = 5
 // Shows each captain's standing, and the ports that their cargo is for.
 pub fn draw_captains(edit frame: Frame, seen: Outlook) {
   ink.heading(edit frame, left, 1, width, "Week {seen.week()} of {week_count}")
-  frame.put(left + 17, 1, " standing and cargo ", ink.faint)
+  if seen.turn() is none {
+    frame.put(left + 17, 1, " standing and cargo ", ink.faint)
+  } else {
+    frame.put(left + 15, 1, " standing before wagers", ink.faint)
+  }
+
   front_runners = postage.front_runners(seen)
   for captain in Captain.all {
     row = 2 + Int(captain)

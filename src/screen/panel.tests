@@ -9,7 +9,7 @@ test "there's room for the last week, both marks, three digits and the longest c
   var frame = Frame.new((80, 24))
   draw_captains(edit frame, Outlook { ..Voyage.new(0).outlook(:you), letters, turns_taken: 47 })
   expect frame.text().lines()[1..6].map(line => "{line[left..]}") == [
-    "─ Week 12 of 12 ─ standing and cargo ─",
+    "─ Week 12 of 12 standing before wagers",
     "  You    0d",
     " *Ada  100d",
     "  Bo     0d",
