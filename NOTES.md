@@ -9,7 +9,7 @@ None.
 3. A delivery pays its postage to both the writer and the carrier, once, and nothing else pays postage. A total is postage plus wagers, and may be negative.
 4. Computer captains don't peek. They guess routes only from the pickups and sailings that everyone saw, and choose what to leave and what to wager by those guesses. Wagers are never evidence.
 5. The evidence never lies: nothing that a ship is seen to do rules out its real route.
-6. While the voyage lasts, nothing that I or a computer captain can see gives away another's route, hand or sealed port, or whether a wager is right.
+6. While the voyage lasts, neither I nor a computer captain is ever shown a secret: another's route, hand or sealed port, or whether a wager is right. Secrets make no difference to what anyone sees, except through the moves and wagers that captains make in the open. Working them out from those is the game.
 7. Captains move in turn, and every voyage ends, with every route revealed and the postage totaled.
 8. A captain wagers only on their own turn, before moving, and at most once on each rival in a voyage. A wager is final, and doesn't use the turn.
 9. Each wager is settled exactly once, when the voyage ends, as it was made and against the real route. A right one wins 13d less its week, and a wrong one costs 2d. It moves no letter and changes nobody's postage, and the rival neither pays nor gains.
