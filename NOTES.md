@@ -1,7 +1,8 @@
 # Notes
 
 ## Open questions
-None.
+- **Is it all right that Alt with a letter also leaves the slip, or abandons a swap?** A terminal sends it as Esc and then the letter, and the game reads both. So with the slip open, Alt-c leaves it and picks up a letter, which spends the turn. Alt is settled as built, so this stays. Ignoring that Esc would also lose a real one that's typed just before a letter.
+- **After the slip refuses a rival, should Enter seal the pick that's still marked?** Rule 13 keeps that pick. But a wager is final, and that isn't the rival you last named, so Enter does nothing until you pick again.
 
 ## Rules that must always hold
 1. Every letter is in exactly one hand, barrel, hold or destination. None is lost, copied or rewritten, and none moves unless it's dropped, taken back, picked up or delivered.
@@ -28,6 +29,7 @@ None.
 - A guess doesn't use the letters that a captain dropped or passed over.
 - A computer captain leaves mail only for rivals who could still take it. They need a turn to do it in, and room in the hold, or time to make some by sailing to an earlier port.
 - `n` deals the voyage whose seed is one higher. The seed is shown when a voyage ends. Seeds are short enough to note down, so they're no defense against a player who looks a deal up.
+- Alt with a letter acts as that letter, so Alt-w waits. It arrives as Esc and then the letter, so it first does whatever Esc would.
 - `?` and `l` do nothing once a voyage is over.
 - While you're asked which letter to take back, a refused key leaves the swap waiting. An allowed `s` or `w` still makes its move, `1` to `5` choose another letter to drop, and Esc or `p` abandons the swap. Each of those clears the refusal.
 - The wager slip covers the cards. Up, Down, `l`, `?` and `q` still work while it's open, and leave its choices as they were. Sealing a wager closes it.

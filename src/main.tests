@@ -19,6 +19,14 @@ test "q quits, and the terminal is put back" {
   expect Stdout.out.contains("In the barrel")
 }
 
+test "Alt with a letter acts as that letter" {
+  run_as_written()
+  Stdin.after(1s, "\r")
+  Stdin.after(2s, "\x1bw")
+  Stdin.after(3s, "qy")
+  expect main() == 0 and Stdout.out.contains("You waited")
+}
+
 test "Ctrl-C isn't a success" {
   run_as_written()
   Stdin.after(1s, "\x03")
