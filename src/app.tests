@@ -1,5 +1,6 @@
 import random
 import ./guess { plain_routes }
+import ./samples { random_move }
 import ./voyage { disguised }
 import ./wake { Wake }
 
@@ -49,7 +50,7 @@ test "computer captains wager as the model does, and move as they would with no 
     }
 
     if captain is :you {
-      move = rng.choice(rules.allowed_moves(seen)) else panic("there's no move")
+      move = random_move(seen, edit rng)
       game.attempt(move)
       without.play(captain, move)
     } else {

@@ -1,18 +1,17 @@
 import ./mail { Place }
-import ./voyage { Voyage }
+import ./samples { letter_by, seeing }
 import ./wake { Wake }
 
 // Your poem for Lima is in `place`, and Ada has sailed to Lima.
-fn seeing(place: Place) -> Outlook {
+fn with_poem_in(place: Place) -> Outlook {
   Outlook {
-    ..Voyage.new(0).outlook(:you),
-    letters: [Letter { writer: :you, port: :lima, kind: :poem, place }],
+    ..seeing([letter_by(:you, :poem, :lima, place)]),
     wakes: [Wake {}, Wake { calls: [:lima] }, Wake {}, Wake {}],
   }
 }
 
 fn told(captain: Captain, move: Move, before: Place, after: Place) -> Text {
-  entry(captain, move, seeing(before), seeing(after)).text
+  entry(captain, move, with_poem_in(before), with_poem_in(after)).text
 }
 
 expect told(:you, :drop(0), :hand, :barrel) == "You left a poem for Lima"
@@ -22,10 +21,8 @@ expect told(:ada, :sail, :hold(:bo), :hold(:bo)) == "Ada sailed to Lima"
 expect told(:bo, :wait, :hand, :hand) == "Bo waited"
 
 test "a swap names the letter taken back, though that's now hidden in a rival's hand" {
-  note = Letter { writer: :ada, port: :tahiti, kind: :note, place: :barrel }
-  poem = Letter { writer: :ada, port: :lima, kind: :poem, place: :barrel }
-  before = Outlook { ..seeing(:hand), letters: [none, note] }
-  after = Outlook { ..before, letters: [poem, none] }
+  before = seeing([none, letter_by(:ada, :note, :tahiti, :barrel)])
+  after = seeing([letter_by(:ada, :poem, :lima, :barrel), none])
   expect entry(:ada, :swap(0, 1), before, after).text
     == "Ada swapped in a poem for Lima\nand took back a note for Tahiti"
 }

@@ -1,38 +1,35 @@
-import ./mail { Kind, Place }
-import ./voyage { Voyage }
+import ./samples { letter_by, seeing }
 import ./wager { SeenWager }
 
-fn seeing(letters: [Letter?]) -> Outlook { Outlook { ..Voyage.new(0).outlook(:you), letters } }
-
-fn mail(writer: Captain, kind: Kind, place: Place) -> Letter {
-  Letter { writer, port: :lima, kind, place }
-}
-
 test "a delivery pays its writer and its carrier" {
-  seen =
-    seeing([mail(:ada, :diary, :destination(:you)), none, mail(:you, :note, :destination(:bo))])
+  seen = seeing([
+    letter_by(:ada, :diary, :lima, :destination(:you)),
+    none,
+    letter_by(:you, :note, :lima, :destination(:bo)),
+  ])
   expect earnings(seen, :you) == Earnings { as_writer: 2, as_carrier: 5 }
   expect Captain.all.map(captain => earnings(seen, captain).total()) == [7, 5, 2, 0]
   expect leaders(seen) == [:you]
 }
 
 test "a letter pays nothing until it's delivered" {
-  seen = seeing([mail(:you, :diary, each(:hand, :barrel, :hold(:ada)))])
+  seen = seeing([letter_by(:you, :diary, :lima, each(:hand, :barrel, :hold(:ada)))])
   expect earnings(seen, each(Captain.all)).total() == 0
 }
 
 test "captains who tie share the lead" {
-  expect leaders(seeing([mail(:ada, :bill, :destination(:cruz))])) == [:ada, :cruz]
+  expect leaders(seeing([letter_by(:ada, :bill, :lima, :destination(:cruz))])) == [:ada, :cruz]
   expect leaders(seeing([])).size == 4
 }
 
 test "captains who tie are ranked in the order of their turns" {
-  expect ranking(seeing([mail(:cruz, :bill, :destination(:ada))])) == [:ada, :cruz, :you, :bo]
+  expect ranking(seeing([letter_by(:cruz, :bill, :lima, :destination(:ada))]))
+    == [:ada, :cruz, :you, :bo]
 }
 
 test "wagers count toward the ranking and the winners" {
   seen = Outlook {
-    ..seeing([mail(:cruz, :bill, :destination(:ada))]),
+    ..seeing([letter_by(:cruz, :bill, :lima, :destination(:ada))]),
     wagers: [
       SeenWager { maker: :you, rival: :ada, week: 1, port: :lima, payout: -2 },
       SeenWager { maker: :bo, rival: :ada, week: 9, port: :tahiti, payout: 4 },
@@ -45,22 +42,26 @@ test "wagers count toward the ranking and the winners" {
 fn standings(seen: Outlook) -> List<Int> { Captain.all.map(captain => standing(seen, captain)) }
 
 test "a letter counts toward two standings once it's picked up, and no more once it's landed" {
-  expect standings(seeing([mail(:you, :diary, each(:hand, :barrel)), none])) == [0, 0, 0, 0]
-  expect standings(seeing([mail(:you, :diary, each(:hold(:bo), :destination(:bo))), none]))
-    == [5, 0, 5, 0]
+  expect standings(seeing([letter_by(:you, :diary, :lima, each(:hand, :barrel)), none]))
+    == [0, 0, 0, 0]
+  expect standings(seeing([
+    letter_by(:you, :diary, :lima, each(:hold(:bo), :destination(:bo))),
+    none,
+  ])) == [5, 0, 5, 0]
 }
 
 test "the front runners have the highest standing, whoever has landed the most" {
-  (landed, held) = (mail(:you, :note, :destination(:ada)), mail(:bo, :diary, :hold(:cruz)))
+  (landed, held) =
+    (letter_by(:you, :note, :lima, :destination(:ada)), letter_by(:bo, :diary, :lima, :hold(:cruz)))
   expect front_runners(seeing([landed, held])) == [:bo, :cruz]
-  expect front_runners(seeing([landed, held, mail(:ada, :note, :hold(:bo))])) == [:bo]
+  expect front_runners(seeing([landed, held, letter_by(:ada, :note, :lima, :hold(:bo))])) == [:bo]
 }
 
 test "nobody is in front while all four are level" {
   expect front_runners(seeing([])).is_empty()
   expect front_runners(seeing([
-    mail(:you, :bill, :destination(:ada)),
-    mail(:bo, :bill, :hold(:cruz)),
+    letter_by(:you, :bill, :lima, :destination(:ada)),
+    letter_by(:bo, :bill, :lima, :hold(:cruz)),
   ])).is_empty()
 }
 

@@ -2,6 +2,7 @@ import random
 import ./chart { Route }
 import ./mail { Kind, Place }
 import ./postage
+import ./samples { letter_by, random_move }
 import ./voyage { Voyage, can_be_picked_up }
 import ./wake { Wake }
 
@@ -16,12 +17,8 @@ fn ada_sees(letters: [Letter?], your_wake: Wake = Wake {}) -> Outlook {
   }
 }
 
-fn mail(writer: Captain, kind: Kind, port: Port, place: Place) -> Letter {
-  Letter { writer, port, kind, place }
-}
-
 fn bills(ports: [Port], place: Place) -> List<Letter?> {
-  ports.map(port => some(mail(:ada, :bill, port, place)))
+  ports.map(port => some(letter_by(:ada, :bill, port, place)))
 }
 
 test "a captain leaves mail for the port that you were seen to want" {
@@ -43,22 +40,22 @@ test "a captain takes back the letter that's least likely to be carried" {
 
 test "a captain takes the best-paying letter that's on the way" {
   letters: List<Letter?> = [
-    mail(:you, :note, :acapulco, :barrel),
-    mail(:bo, :poem, :acapulco, :barrel),
-    mail(:bo, :diary, :sydney, :barrel),
+    letter_by(:you, :note, :acapulco, :barrel),
+    letter_by(:bo, :poem, :acapulco, :barrel),
+    letter_by(:bo, :diary, :sydney, :barrel),
   ]
   expect choose(ada_sees(letters)) == :pick_up(1)
 }
 
 test "a captain with a full hold and nothing to drop sails" {
-  cargo = List.filled(3, some(mail(:bo, :note, :acapulco, :hold(:ada))))
+  cargo = List.filled(3, some(letter_by(:bo, :note, :acapulco, :hold(:ada))))
   expect choose(ada_sees(cargo)) == :sail
 }
 
 test "on the last move, a captain takes sure postage, and leaves no mail for nobody" {
-  hand = mail(:cruz, :diary, :sydney, :hand)
+  hand = letter_by(:cruz, :diary, :sydney, :hand)
   seen = Outlook { ..ada_sees([hand]), captain: :cruz, turns_taken: 47 }
-  expect choose(Outlook { ..seen, letters: [hand, mail(:bo, :note, :lima, :barrel)] })
+  expect choose(Outlook { ..seen, letters: [hand, letter_by(:bo, :note, :lima, :barrel)] })
     == :pick_up(1)
   expect choose(seen) == :wait
 }
@@ -67,7 +64,7 @@ test "on the last move, a captain takes sure postage, and leaves no mail for nob
 test "in the last week, a captain leaves mail only for those who have yet to move" {
   homeward = Wake { calls: [:chiloe, :rapa_nui, :tahiti] }
   seen = Outlook {
-    ..ada_sees([mail(:ada, :diary, :lima, :hand), mail(:ada, :note, :sydney, :hand)]),
+    ..ada_sees([letter_by(:ada, :diary, :lima, :hand), letter_by(:ada, :note, :sydney, :hand)]),
     wakes: [Wake { calls: [:acapulco], pickups: [:lima] }, Wake {}, homeward, homeward],
   }
 
@@ -80,7 +77,7 @@ test "a captain takes sure postage, and leaves no mail for holds that stay full"
   // They have a turn each to come, and no time to sail first.
   laden = Wake { calls: [:tahiti], pickups: [:sydney, :sydney, :sydney] }
   seen = Outlook {
-    ..ada_sees([mail(:ada, :diary, :sydney, :hand), mail(:bo, :note, :lima, :barrel)]),
+    ..ada_sees([letter_by(:ada, :diary, :sydney, :hand), letter_by(:bo, :note, :lima, :barrel)]),
     wakes: [Wake {}, Wake {}, laden, laden],
     turns_taken: 45,
   }
@@ -92,7 +89,7 @@ test "a captain takes sure postage, and leaves no mail for holds that stay full"
 test "a captain leaves no mail for the port where a rival's full hold will be emptied" {
   laden = Wake { calls: [:tahiti], pickups: [:sydney, :sydney, :sydney] }
   seen = Outlook {
-    ..ada_sees([mail(:ada, :diary, :sydney, :hand), mail(:ada, :note, :lima, :hand)]),
+    ..ada_sees([letter_by(:ada, :diary, :sydney, :hand), letter_by(:ada, :note, :lima, :hand)]),
     wakes: [
       Wake { calls: [:acapulco, :panama], pickups: [:lima, :chiloe] },
       Wake { calls: [:acapulco, :panama, :lima] },
@@ -115,7 +112,7 @@ test "a captain sees a use in leaving a letter just when a rival could pick it u
   while game.outlook(:you).turn() is some(captain) {
     seen = game.outlook(captain)
     chosen = choose(seen)
-    other = rng.choice(rules.allowed_moves(seen)) else panic("there's no move")
+    other = random_move(seen, edit rng)
     for move in [chosen, other] {
       :drop(id) | :swap(id, _) = move else continue
       var after = copy game
@@ -154,7 +151,7 @@ test "in any week, the mail that rivals left makes no difference unless it can b
   while game.outlook(:you).turn() is some(captain) {
     seen = game.outlook(captain)
     expect choose(with_other_mail_redrawn(seen, edit rng)) == choose(seen)
-    game.play(captain, rng.choice(rules.allowed_moves(seen)) else panic("there's no move"))
+    game.play(captain, random_move(seen, edit rng))
   }
 }
 
@@ -189,6 +186,6 @@ test "watching rivals pays better than ignoring them, and that pays better than 
   var rng = random.new(1)
   watching = your_postage(choose)
   ignoring = your_postage(seen => choose(ignoring_rivals(seen)))
-  lucky = your_postage(seen => rng.choice(rules.allowed_moves(seen)) else panic("no move"))
+  lucky = your_postage(seen => random_move(seen, edit rng))
   expect watching > ignoring and ignoring > lucky
 }

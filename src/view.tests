@@ -5,6 +5,7 @@ import ./chart { Port }
 import ./guess
 import ./mail { Captain, Letter, Place }
 import ./rival
+import ./samples { random_move }
 import ./wager { SeenWager }
 
 type Sitting { app: App, session: ui.Session }
@@ -240,7 +241,7 @@ test "any moves can be typed, and end with the right ranking, totals and winners
     }
 
     (seen, entries) = (game.app.seen(), game.app.log.size)
-    move = rng.choice(rules.allowed_moves(seen)) else panic("there's no move")
+    move = random_move(seen, edit rng)
     _ = game.press(keys_for(seen, move) + " ")
     expect game.app.log[entries].deed == :move(move)
   }
@@ -530,7 +531,7 @@ test "every week, the cards, the chart and the next port are shown as they are" 
 
     leg = seen.wake(:you).calls.size
     expect screen.contains("s sail to {seen.route.port(leg).title}") == (leg < 3)
-    move = rng.choice(rules.allowed_moves(seen)) else panic("there's no move")
+    move = random_move(seen, edit rng)
     _ = game.press(keys_for(seen, if rng.below(2) == 0 { move } else { rival.choose(seen) }) + " ")
   }
 }
@@ -647,8 +648,11 @@ test "p is refused once you have no turn to come, and hurries nobody" {
 fn Sitting.play_turns(edit self, count: Size, edit rng: random.Rng) {
   for _ in 0..count {
     seen = @app.seen()
-    move = rng.choice(rules.allowed_moves(seen))
-    _ = if move is some(own) { @press(keys_for(seen, own)) } else { @watch_rivals(1) }
+    _ = if seen.turn() == :you {
+      @press(keys_for(seen, random_move(seen, edit rng)))
+    } else {
+      @watch_rivals(1)
+    }
   }
 }
 
@@ -979,7 +983,7 @@ test "the standings and their marks are true after every captain's turn" (seed: 
     }
 
     seen = game.app.seen()
-    move = rng.choice(rules.allowed_moves(seen)) else panic("there's no move")
+    move = random_move(seen, edit rng)
     _ = game.press(keys_for(seen, if rng.below(2) == 0 { move } else { rival.choose(seen) }))
     expect standings(game.screen()) == game.true_standings()
     for _ in 0..3 {
@@ -1034,7 +1038,7 @@ test "the whole screen is the same all through two voyages with different secret
 
     mover = games.real.app.seen().turn() else panic("it isn't over")
     seen = outlook_of(games.real.app, mover)
-    move = rng.choice(rules.allowed_moves(seen)) else panic("there's no move")
+    move = random_move(seen, edit rng)
     if mover is :you {
       if rng.below(3) == 0 {
         games.press("p{Char("abc"[rng.below(3)])}{rng.below(10)}\r{escape}")

@@ -1,3 +1,5 @@
+import ./samples { letter_by, random_move }
+
 test "each captain starts with five letters in hand and two in the barrel" (seed: u64) {
   captain = each(Captain.all)
   seen = Voyage.new(seed).outlook(captain)
@@ -32,10 +34,6 @@ test "every route is dealt to every captain about as often, whatever the others 
   }
 }
 
-fn note(writer: Captain, port: Port, place: Place) -> Letter {
-  Letter { writer, port, kind: :note, place }
-}
-
 // Every ship is bound for Acapulco, Panama, Lima and Chiloe, in that order.
 fn voyage_with(letters: [Letter]) -> Voyage {
   require is_reachable(letters)
@@ -61,7 +59,7 @@ fn is_reachable(letters: [Letter]) -> Bool {
 fn Voyage.places(self) -> List<Place> { @letters.map(letter => letter.place) }
 
 test "a letter goes from its writer's hand to the barrel, and on to a rival's hold" {
-  var game = voyage_with([note(:you, :lima, :hand)])
+  var game = voyage_with([letter_by(:you, :note, :lima, :hand)])
   game.play(:you, :drop(0))
   expect game.places() == [:barrel]
   game.play(:ada, :pick_up(0))
@@ -71,9 +69,9 @@ test "a letter goes from its writer's hand to the barrel, and on to a rival's ho
 
 test "a pickup has to be a rival's letter, from the barrel, for a port on the route" {
   var game = voyage_with([
-    note(:you, :lima, :barrel),
-    note(:ada, :sydney, :barrel),
-    note(:ada, :lima, :hand),
+    letter_by(:you, :note, :lima, :barrel),
+    letter_by(:ada, :note, :sydney, :barrel),
+    letter_by(:ada, :note, :lima, :hand),
   ])
   expect game.play(:you, :pick_up(0)) fails :own_letter
   expect game.play(:you, :pick_up(1)) fails :off_route
@@ -82,16 +80,21 @@ test "a pickup has to be a rival's letter, from the barrel, for a port on the ro
 }
 
 test "a hold takes three letters" {
-  cargo = List.filled(2, note(:bo, :lima, :hold(:you)))
-  var game = voyage_with(List.filled(2, note(:ada, :lima, :barrel)) + cargo)
+  cargo = List.filled(2, letter_by(:bo, :note, :lima, :hold(:you)))
+  var game = voyage_with(List.filled(2, letter_by(:ada, :note, :lima, :barrel)) + cargo)
   game.play(:you, :pick_up(0))
   for rival in Captain.all[1..] { game.play(rival, :wait) }
   expect game.play(:you, :pick_up(1)) fails :hold_full
 }
 
 test "a third letter can only be left by taking one of your own back" {
-  mine = note(:you, :lima, :barrel)
-  var game = voyage_with([mine, mine, note(:you, :sydney, :hand), note(:ada, :lima, :barrel)])
+  mine = letter_by(:you, :note, :lima, :barrel)
+  var game = voyage_with([
+    mine,
+    mine,
+    letter_by(:you, :note, :sydney, :hand),
+    letter_by(:ada, :note, :lima, :barrel),
+  ])
   expect game.play(:you, :drop(2)) fails :barrel_full
   expect game.play(:you, :swap(2, 3)) fails :not_yours
   expect game.play(:you, :swap(2, 2)) fails :not_in_barrel
@@ -103,13 +106,14 @@ test "a third letter can only be left by taking one of your own back" {
 }
 
 test "no letter can be taken back while there's room for another" {
-  var game = voyage_with([note(:you, :lima, :barrel), note(:you, :sydney, :hand)])
+  var game =
+    voyage_with([letter_by(:you, :note, :lima, :barrel), letter_by(:you, :note, :sydney, :hand)])
   expect game.play(:you, :swap(1, 0)) fails :barrel_has_room
   expect rules.allowed_moves(game.outlook(:you)) == [:wait, :sail, :drop(1)]
 }
 
 test "nobody can drop a rival's letter" {
-  var game = voyage_with([note(:ada, :lima, :hand)])
+  var game = voyage_with([letter_by(:ada, :note, :lima, :hand)])
   expect game.play(:you, :drop(0)) fails :not_in_hand
 }
 
@@ -131,10 +135,10 @@ fn Voyage.play_week(edit self, move: Move) {
 
 test "sailing delivers only this ship's mail for the next port" {
   var game = voyage_with([
-    note(:ada, :acapulco, :hold(:you)),
-    note(:ada, :panama, :hold(:you)),
-    note(:ada, :acapulco, :hold(:bo)),
-    note(:ada, :acapulco, :barrel),
+    letter_by(:ada, :note, :acapulco, :hold(:you)),
+    letter_by(:ada, :note, :panama, :hold(:you)),
+    letter_by(:ada, :note, :acapulco, :hold(:bo)),
+    letter_by(:ada, :note, :acapulco, :barrel),
   ])
   game.play_week(:sail)
   expect game.places()[..4] == [:destination(:you), :hold(:you), :hold(:bo), :barrel]
@@ -142,7 +146,7 @@ test "sailing delivers only this ship's mail for the next port" {
 }
 
 test "the crew writes letters in port until the hand is full" {
-  var game = voyage_with(List.filled(3, note(:you, :lima, :hand)))
+  var game = voyage_with(List.filled(3, letter_by(:you, :note, :lima, :hand)))
   game.play_week(:sail)
   expect game.outlook(:you).letters_in(:hand).size == 5 and game.letters.size == 5
   game.play_week(:sail)
@@ -150,13 +154,17 @@ test "the crew writes letters in port until the hand is full" {
 }
 
 test "everyone sees pickups and sailings, and a drop leaves no wake" {
-  var game = voyage_with([note(:ada, :lima, :barrel), note(:you, :tahiti, :hand)])
+  var game =
+    voyage_with([letter_by(:ada, :note, :lima, :barrel), letter_by(:you, :note, :tahiti, :hand)])
   for move in [Move.pick_up(0), :drop(1), :sail] { game.play_week(move) }
   expect game.outlook(:cruz).wake(:you) == Wake { calls: [:acapulco], pickups: [:lima] }
 }
 
 test "ships go home, and routes are revealed, only when the last week ends" {
-  var game = voyage_with([note(:ada, :chiloe, :hold(:you)), note(:ada, :lima, :barrel)])
+  var game = voyage_with([
+    letter_by(:ada, :note, :chiloe, :hold(:you)),
+    letter_by(:ada, :note, :lima, :barrel),
+  ])
   for _ in 0..3 { game.play_week(:sail) }
   expect game.play(:you, :sail) fails :only_home_left
   for _ in 3..11 { game.play_week(:wait) }
@@ -219,8 +227,7 @@ test "any voyage ends with the totals that a purser would have paid" (seed: u64,
 
     expect Captain.all.map(other => postage.standing(game.outlook(captain), other)) == for_pickups
 
-    moves = rules.allowed_moves(game.outlook(captain))
-    move = rng.choice(moves) else panic("there's no move")
+    move = random_move(game.outlook(captain), edit rng)
     if move is :pick_up(id) {
       letter = game.letters[id]
       for payee in [captain, letter.writer] {

@@ -1,13 +1,13 @@
-import ../mail { Letter }
+import ../samples { letter_by, seeing }
 import ../voyage { Voyage }
 
 // Returns the verdict if each of these writers had one note delivered by its carrier.
 fn verdict_after(deliveries: [(Captain, Captain)]) -> Text {
   letters = deliveries.map(((writer, carrier)) => {
-    some(Letter { writer, port: :lima, kind: :note, place: :destination(carrier) })
+    some(letter_by(writer, :note, :lima, :destination(carrier)))
   })
 
-  verdict(Outlook { ..Voyage.new(0).outlook(:you), letters })
+  verdict(seeing(letters))
 }
 
 expect verdict_after([(:you, :ada), (:bo, :you)]) == "You win, with 4d!"
