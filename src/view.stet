@@ -15,9 +15,9 @@ import ./screen/sea
 import ./screen/slip
 
 // Long enough to follow each computer captain's move.
-const rival_pause = 900ms
+pub const rival_pause = 900ms
 
-const prompt_row = 22
+pub const prompt_row = 22
 const keys_row = 23
 
 // This runs again after every key or timer, so the state changes only inside a handler.

@@ -1,4 +1,3 @@
-// A Session runs the view with no terminal.
 import random
 import ./app { disguise_choice, disguise_move, disguise_round, force_move, outlook_of }
 import ./chart { Port }
@@ -6,35 +5,12 @@ import ./guess
 import ./mail { Captain, Letter, Place }
 import ./rival
 import ./samples { random_move }
+import ./view_tests/ledger { net, purse }
+import ./view_tests/reading { cells, log_window, marks_at, standings }
+import ./view_tests/sitting {
+  Sitting, down, escape, keys_for, random_or_chosen_move, random_wager_keys, up,
+}
 import ./wager { SeenWager }
-
-type Sitting { app: App, session: ui.Session }
-
-const escape = "\x1b"
-const up = "\x1b[A"
-const down = "\x1b[B"
-
-// In voyage 7 you're bound first for Lima, and later for Manila. The barrel starts with mail for
-// Lima and Monterey (yours), Lima and Panama, Panama and Monterey, and Manila twice.
-fn Sitting.new(seed: u64 = 7, size: (Int, Int) = (80, 24)) -> Sitting {
-  var game = Sitting { app: App.new(seed), session: ui.Session.new(size) }
-  _ = game.press("\r")
-  game
-}
-
-fn Sitting.frame(edit self) -> Frame {
-  @session.render((edit provider) => with ui.View = edit provider { show(edit @app) })
-}
-
-fn Sitting.screen(edit self) -> Text { @frame().text() }
-
-// Returns the text on the screen after these keys are typed.
-fn Sitting.press(edit self, keys: Str) -> Text {
-  @session.send_keys(keys)
-  @screen()
-}
-
-fn Sitting.last_entry(self) -> Text { (@app.log.last() else panic("nobody has moved")).text }
 
 test "the letters that you can take stand out" {
   var game = Sitting.new()
@@ -64,13 +40,6 @@ test "dropping a third letter asks which to take back" {
   _ = game.press("3b")
   expect game.last_entry() == "You swapped in a poem for Panama\nand took back a diary for Monterey"
   expect game.app.seen().left_by(:you).map(((_, letter)) => letter.port) == [:lima, :panama]
-}
-
-// Returns the whole screen with its styles, apart from the message.
-fn Sitting.all_but_the_message(edit self) -> List<List<Run>> {
-  var rows = @frame().runs()
-  _ = rows.remove(prompt_row)
-  rows
 }
 
 test "a key that's refused during a swap keeps the swap waiting" {
@@ -124,13 +93,11 @@ test "rivals move one at a time, or all at once after Space" {
   var game = Sitting.new()
   _ = game.press("s")
   expect game.last_entry() == "You sailed to Lima"
-  game.session.advance(rival_pause)
 
   // Ada wagers as well as moving.
-  expect game.screen().contains("Bo is looking") and game.app.log.size == 3
+  expect game.watch_rivals(1).contains("Bo is looking") and game.app.log.size == 3
   expect game.press(" ").contains("Your turn.") and game.app.log.size == 5
-  game.session.advance(1h)
-  expect game.screen().contains("Your turn.") and game.app.log.size == 5
+  expect game.pass_time(1h).contains("Your turn.") and game.app.log.size == 5
 }
 
 test "a window that's too small says so" {
@@ -162,33 +129,6 @@ test "the board shows your route, and what each ship has been seen to do" {
   ]
 }
 
-// Returns the keys that make this move.
-fn keys_for(seen: Outlook, move: rules.Move) -> Text {
-  match move {
-    :drop(id) | :pick_up(id) => key_for(seen, id)
-    :swap(dropped, withdrawn) => key_for(seen, dropped) + key_for(seen, withdrawn)
-    :sail => "s"
-    :wait => "w"
-  }
-}
-
-fn key_for(seen: Outlook, id: Int) -> Text {
-  slots = cards.hand_slots(seen) + cards.barrel_slots(seen)
-  slot = slots.first_where(slot => slot.card?.0 == id) else panic("that letter isn't on the board")
-  "{slot.key}"
-}
-
-// Plays by the keyboard, as a computer captain would in your seat.
-fn Sitting.play_to_the_end(edit self) -> Text {
-  for _ in 0..12 {
-    expect not @screen().contains("revealed")
-    seen = @app.seen()
-    _ = @press(keys_for(seen, rival.choose(seen)) + " ")
-  }
-
-  @screen()
-}
-
 test "the voyage ends with every route revealed and the postage totaled" {
   var game = Sitting.new()
   screen = game.play_to_the_end()
@@ -209,36 +149,13 @@ test "the voyage ends with every route revealed and the postage totaled" {
   ]
 }
 
-// Returns what a captain has earned as a writer and as a carrier, going by the logbook's pickups.
-// Every one of those has been delivered by the end.
-fn Sitting.purse(self, captain: Captain) -> (Int, Int) {
-  var wrote = 0, carried = 0
-  for entry in @app.log {
-    :move(:pick_up(id)) = entry.deed else continue
-    letter = @app.seen().letter(id) else panic("a letter that's picked up is face up")
-    if letter.writer == captain { wrote += letter.kind.postage }
-    if entry.captain == captain { carried += letter.kind.postage }
-  }
-
-  (wrote, carried)
-}
-
-// Returns what a captain's wagers have won, going by the rivals' real routes.
-fn Sitting.net(self, captain: Captain) -> Int {
-  outlook_of(@app, captain).wagers.filter(made => made.maker == captain).sum(made => {
-    if made.port == outlook_of(@app, made.rival).route.port(3) { 13 - made.week } else { -2 }
-  })
-}
-
 test "any moves can be typed, and end with the right ranking, totals and winners" (
   seed: u64,
   luck: u64,
 ) {
   var game = Sitting.new(seed), rng = random.new(luck)
   for _ in 0..12 {
-    if rng.below(4) == 0 {
-      _ = game.press("p{Char("abc"[rng.below(3)])}{rng.below(10)}\r{escape}")
-    }
+    if rng.below(4) == 0 { _ = game.press(random_wager_keys(edit rng)) }
 
     (seen, entries) = (game.app.seen(), game.app.log.size)
     move = random_move(seen, edit rng)
@@ -248,16 +165,17 @@ test "any moves can be typed, and end with the right ranking, totals and winners
 
   lines = game.screen().lines().map(line => "{line}")
   routes = game.app.revealed_routes() else panic("it isn't over")
-  totals =
-    Captain.all.map(captain => game.purse(captain).0 + game.purse(captain).1 + game.net(captain))
+  totals = Captain.all.map(
+    captain => purse(game.app, captain).0 + purse(game.app, captain).1 + net(game.app, captain)
+  )
   best = totals.max() else 0
   for place, captain in Captain.all.sorted_by(captain => -totals[Int(captain)]) {
-    (wrote, carried) = game.purse(captain)
-    (net, total) = (game.net(captain), totals[Int(captain)])
+    (wrote, carried) = purse(game.app, captain)
+    (won, total) = (net(game.app, captain), totals[Int(captain)])
     is_winner = total == best
     ports = List.filled_by(4, leg => routes[Int(captain)].port(leg).title).join(" > ")
     row =
-      "{captain.title} {ports} {wrote}d {carried}d {if net > 0 { "+" } else { "" }}{net}d {total}d"
+      "{captain.title} {ports} {wrote}d {carried}d {if won > 0 { "+" } else { "" }}{won}d {total}d"
     expect lines[13 + 2 * place].words().list().join(" ") == if is_winner { "* {row}" } else { row }
     expect lines[2 + Int(captain)].contains("{captain.title.pad_end(5)}{"{total}d".pad_start(4)}")
     expect lines[prompt_row].contains(captain.title) == is_winner
@@ -318,7 +236,7 @@ test "the rules come first, and the voyage waits while they're open" {
   var game = Sitting { app: App.new(7), session: ui.Session.new((80, 24)) }
   expect game.press("w").contains("Press Enter to play.") and game.app.log.is_empty()
   expect game.press("\rw?").contains("Press Enter to play.")
-  game.session.advance(1h)
+  _ = game.pass_time(1h)
   expect game.press("?").contains("Ada is looking") and game.app.log.size == 1
 }
 
@@ -346,7 +264,7 @@ test "rivals wait while the window is too small, or q is asking" {
   _ = game.press("w")
   if each(true, false) { game.session.resize((60, 20)) } else { game.session.send_keys("q") }
   _ = game.screen()
-  game.session.advance(1h)
+  _ = game.pass_time(1h)
   _ = game.press(" ")
   expect game.app.log.size == 1
 }
@@ -369,8 +287,7 @@ test "whatever is pressed, the board shows each of your letters and all of the b
   for choice in choices.first_items(60) {
     events = game.session.active_events()
     game.session.send_event(events[choice % events.size])
-    game.session.advance(rival_pause)
-    screen = game.screen()
+    screen = game.watch_rivals(1)
     if game.session.has_quit() { break }
 
     seen = game.app.seen()
@@ -385,27 +302,6 @@ test "whatever is pressed, the board shows each of your letters and all of the b
     cards_drawn = screen.count("d│") + screen.count("d║")
     expect cards_drawn
       == [Place.hand, :barrel, :hold(:you)].sum(place => seen.letters_in(place).size)
-  }
-}
-
-// Returns the characters of a row from `column` on, with spaces beyond the row's end.
-fn cells(screen: Str, column: Int, row: Int, width: Size) -> Text {
-  screen.lines()[row].pad_end(80).char_list()[column..column + width].map(c => "{c}").join("")
-}
-
-// Returns the five rows of the logbook that are in view.
-fn log_window(screen: Str) -> List<Text> {
-  List.filled_by(5, row => "{cells(screen, 43, 7 + row, 37).trim()}")
-}
-
-// Reads the logbook off the screen, by pressing Up until it stops.
-fn Sitting.read_log(edit self) -> List<Text> {
-  var rows = log_window(@screen())
-  loop {
-    window = log_window(@press(up))
-    if window == rows[..5] { return rows }
-    expect window[1..] == rows[..4]
-    rows.insert(0, window[0])
   }
 }
 
@@ -489,17 +385,6 @@ fn Sitting.expect_true_cards(edit self) {
   }
 }
 
-// Returns the letters and digits below a port's name on the chart.
-fn marks_at(screen: Str, port: Port) -> Text {
-  for row in 1..10 {
-    (before, some(_)) = cells(screen, 0, row, 42).cut_text(port.title) else continue
-    below = cells(screen, before.char_count() + port.title.size / 2 - 6, row + 1, 12)
-    return below.bytes.filter(c => c.is_letter() or c.is_digit()).map(c => "{Char(c)}").join("")
-  }
-
-  panic("every port is on the chart")
-}
-
 // Returns a ship's mark at a port on your turn, going by the logbook and its real route.
 fn Sitting.true_mark(self, ship: Captain, port: Port) -> Text {
   moves = @app.log
@@ -531,8 +416,7 @@ test "every week, the cards, the chart and the next port are shown as they are" 
 
     leg = seen.wake(:you).calls.size
     expect screen.contains("s sail to {seen.route.port(leg).title}") == (leg < 3)
-    move = random_move(seen, edit rng)
-    _ = game.press(keys_for(seen, if rng.below(2) == 0 { move } else { rival.choose(seen) }) + " ")
+    _ = game.press(keys_for(seen, random_or_chosen_move(seen, edit rng)) + " ")
   }
 }
 
@@ -596,16 +480,6 @@ test "p abandons a half-chosen swap" {
   expect game.press("3p").contains("Wager slip") and game.press(escape) == board
 }
 
-// Lets this many rivals take their turns, each after its usual pause.
-fn Sitting.watch_rivals(edit self, count: Size) -> Text {
-  for _ in 0..count {
-    @session.advance(rival_pause)
-    _ = @screen()
-  }
-
-  @screen()
-}
-
 test "p on a rival's turn hurries the rivals, and opens the slip on your turn" {
   (moved, looking) = each((0, "Ada"), (1, "Bo"), (2, "Cruz"))
   var game = Sitting.new(), in_turn = Sitting.new(), burst = Sitting.new()
@@ -644,23 +518,10 @@ test "p is refused once you have no turn to come, and hurries nobody" {
   expect game.read_totals() == ["* Cruz +7d 42d", "Bo +2d 34d", "Ada +3d 31d", "You 0d 5d"]
 }
 
-// Plays any moves in your seat until this many turns have been taken, one at a time.
-fn Sitting.play_turns(edit self, count: Size, edit rng: random.Rng) {
-  for _ in 0..count {
-    seen = @app.seen()
-    _ = if seen.turn() == :you {
-      @press(keys_for(seen, random_move(seen, edit rng)))
-    } else {
-      @watch_rivals(1)
-    }
-  }
-}
-
 // Presses a key, or lets time pass, or both. Esc isn't among the keys.
 fn Sitting.fumble(edit self, edit rng: random.Rng) -> Text {
   keys = "1234567890abcdefghswpnl?\r\r ".char_list().map(key => "{key}") + [up, down, ""]
-  @session.advance(rival_pause * rng.below(3) / 2)
-  _ = @screen()
+  _ = @pass_time(rival_pause * rng.below(3) / 2)
   @press(keys[rng.below(keys.size)])
 }
 
@@ -771,15 +632,6 @@ test "q asks first once you've made a wager" {
   expect game.press("pa1\rq").contains("Abandon this voyage?")
 }
 
-// Reads the settled wagers off their page, in order, and turns back to the totals.
-fn Sitting.read_wagers(edit self) -> List<Text> {
-  (totals, page) = (@screen(), @press("p"))
-  expect page.contains("Every wager settled") and @press("p") == totals
-  List
-    .filled_by(12, at => cells(page, 40 * (at / 6), 14 + at % 6, 40).words().list().join(" "))
-    .filter(line => not line.is_empty())
-}
-
 test "a total can be negative, and the next voyage starts with no wagers" {
   var game = Sitting.new(2)
   screen = game.press("pa3\rpb3\rpc3\r" + "w ".repeat(12))
@@ -790,15 +642,6 @@ test "a total can be negative, and the next voyage starts with no wagers" {
   expect not game.press("p{up}n").contains("Your wagers") and game.app.seen().wagers.is_empty()
   expect game.press("pa1\rpb2\rpc3\r").contains("Your wagers: Ada Acapulco, Bo Panama, Cruz Lima")
   expect game.press("w ".repeat(12)).contains("Every route revealed")
-}
-
-// Reads each captain's name, net from wagers and total off the end, from first place to last.
-fn Sitting.read_totals(edit self) -> List<Text> {
-  screen = @screen()
-  List.filled_by(4, place => {
-    row = cells(screen, 0, 13 + 2 * place, 10) + cells(screen, 66, 13 + 2 * place, 14)
-    row.words().list().join(" ")
-  })
 }
 
 fn Sitting.moves(self) -> List<Text> {
@@ -867,19 +710,13 @@ test "the logbook has a rival's wager just before its move, and without its port
 test "rivals wager on you too, within their usual pause, and at no cost to you" {
   var game = Sitting.new()
   _ = game.press("s")
-  game.session.advance(rival_pause)
-  expect game.screen().contains("Ada wagered on your home")
-    and game.screen().contains("Bo is looking")
+  screen = game.watch_rivals(1)
+  expect screen.contains("Ada wagered on your home") and screen.contains("Bo is looking")
 
   _ = game.press(" s s " + "w ".repeat(9))
   expect game.read_wagers().filter(line => line.contains("You"))
     == ["1 Ada You Manila +12d", "2 Bo You Manila +11d"]
-  expect game.read_totals().has("You 0d {game.purse(:you).0}d")
-}
-
-// Reads the four standings, with their marks, from beside the chart.
-fn standings(screen: Str) -> Text {
-  List.filled_by(4, row => cells(screen, 42, 2 + row, 11).words().list().join(" ")).join(", ")
+  expect game.read_totals().has("You 0d {purse(game.app, :you).0}d")
 }
 
 test "a letter counts as soon as it's in a hold, and nobody has the * while all are level" {
@@ -960,8 +797,8 @@ test "the standings don't say whether a wager is right until the voyage is over"
 fn Sitting.true_standings(self) -> Text {
   turn = @app.seen().turn()
   pence = Captain.all.map(captain => {
-    (wrote, carried) = @purse(captain)
-    wrote + carried + if turn is none { @net(captain) } else { 0 }
+    (wrote, carried) = purse(@app, captain)
+    wrote + carried + if turn is none { net(@app, captain) } else { 0 }
   })
 
   rows = Captain.all.map(captain => {
@@ -978,17 +815,13 @@ test "the standings and their marks are true after every captain's turn" (seed: 
   set_time_limit(120s)
   var game = Sitting.new(seed), rng = random.new(luck)
   for _ in 0..12 {
-    if rng.below(4) == 0 {
-      _ = game.press("p{Char("abc"[rng.below(3)])}{rng.below(10)}\r{escape}")
-    }
+    if rng.below(4) == 0 { _ = game.press(random_wager_keys(edit rng)) }
 
     seen = game.app.seen()
-    move = random_move(seen, edit rng)
-    _ = game.press(keys_for(seen, if rng.below(2) == 0 { move } else { rival.choose(seen) }))
+    _ = game.press(keys_for(seen, random_or_chosen_move(seen, edit rng)))
     expect standings(game.screen()) == game.true_standings()
     for _ in 0..3 {
-      game.session.advance(rival_pause)
-      expect standings(game.screen()) == game.true_standings()
+      expect standings(game.watch_rivals(1)) == game.true_standings()
     }
   }
 
@@ -1040,9 +873,7 @@ test "the whole screen is the same all through two voyages with different secret
     seen = outlook_of(games.real.app, mover)
     move = random_move(seen, edit rng)
     if mover is :you {
-      if rng.below(3) == 0 {
-        games.press("p{Char("abc"[rng.below(3)])}{rng.below(10)}\r{escape}")
-      }
+      if rng.below(3) == 0 { games.press(random_wager_keys(edit rng)) }
 
       games.press(keys_for(seen, move))
     } else if rng.below(2) == 0 {
@@ -1051,8 +882,7 @@ test "the whole screen is the same all through two voyages with different secret
       force_move(edit games.twin.app, mover, move)
     } else {
       disguise_choice(edit games.twin.app, games.real.app, mover, edit rng)
-      games.real.session.advance(rival_pause)
-      games.twin.session.advance(rival_pause)
+      expect games.real.watch_rivals(1) == games.twin.watch_rivals(1)
     }
 
     games.expect_alike()
