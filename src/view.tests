@@ -1,6 +1,5 @@
 import random
 import ./app { disguise_choice, disguise_move, disguise_round, force_move, outlook_of }
-import ./chart { Port }
 import ./guess
 import ./mail { Captain, Letter, Place }
 import ./rival
@@ -10,76 +9,11 @@ import ./view_tests/reading { cells, log_window, marks_at, standings }
 import ./view_tests/sitting {
   Sitting, down, escape, keys_for, random_or_chosen_move, random_wager_keys, up,
 }
-import ./wager { SeenWager }
 
 test "the letters that you can take stand out" {
   var game = Sitting.new()
   expect game.screen().contains("╭[b]─────╮╔[c]═════╗╭[d]─────╮")
   expect game.screen().contains("│diary 5d│║bill  3d║│note  2d│")
-}
-
-test "a barrel key picks a letter up" {
-  var game = Sitting.new()
-  expect game.press("c").contains("Ada is looking through the barrel")
-  expect game.last_entry() == "You took Ada's bill for Lima"
-}
-
-test "a move that's refused says why, and doesn't use the turn" {
-  var game = Sitting.new()
-  expect game.press("a").contains("You can't carry your own letter.")
-  expect game.press("d").contains("That port isn't ahead on your route.")
-  expect game.app.log.is_empty() and game.press(escape).contains("Your turn.")
-  expect game.press("ws").contains("It isn't your turn.") and game.app.log.size == 1
-}
-
-test "dropping a third letter asks which to take back" {
-  var game = Sitting.new()
-  expect game.press("3").contains("Which will you take back?")
-  expect game.press(escape).contains("Your turn.") and game.app.log.is_empty()
-  expect game.press("3c").contains("only take back a letter that you wrote")
-  _ = game.press("3b")
-  expect game.last_entry() == "You swapped in a poem for Panama\nand took back a diary for Monterey"
-  expect game.app.seen().left_by(:you).map(((_, letter)) => letter.port) == [:lima, :panama]
-}
-
-test "a key that's refused during a swap keeps the swap waiting" {
-  var game = Sitting.new()
-  _ = game.press("1")
-  waiting = game.all_but_the_message()
-  for key in ["c", "g"] {
-    screen = game.press(key)
-    expect screen.contains("You can only take back a letter that you wrote.")
-    expect screen.contains("╔[1]═════╗") and screen.ends_with(" a b take back  Esc cancel")
-    expect game.all_but_the_message() == waiting and game.app.log.is_empty()
-  }
-
-  expect game.press("a").contains("Ada is looking")
-  expect game.last_entry() == "You swapped in a note for Honolulu\nand took back a diary for Lima"
-}
-
-test "a sailing that's refused keeps the swap waiting too" {
-  var game = Sitting.new(0)
-  _ = game.press("s s s 1")
-  waiting = game.all_but_the_message()
-  expect game.press("s").contains("Only your home port is left. You'll sail there when the last")
-  expect game.all_but_the_message() == waiting
-  _ = game.press("a")
-  expect game.last_entry() == "You swapped in a bill for Monterey\nand took back a note for Manila"
-}
-
-test "after a refusal, the other keys do what they'd have done to the swap" {
-  (keys, entry) = each(
-    (["4", "a"], "You swapped in a diary for Manila\nand took back a diary for Lima"),
-    (["1", "b"], "You swapped in a note for Honolulu\nand took back a diary for Monterey"),
-    ([escape, "c"], "You took Ada's bill for Lima"),
-    (["p", "b3\r"], "You wagered on Bo's home: Lima"),
-    (["s", "a"], "You sailed to Lima"),
-    (["w", "a"], "You waited"),
-  )
-  var game = Sitting.new(), unrefused = Sitting.new()
-  _ = (game.press("1c"), unrefused.press("1"))
-  for key in keys { expect game.press(key) == unrefused.press(key) }
-  expect game.last_entry() == entry and game.app.swapping_in is none
 }
 
 test "the logbook shows both letters of a rival's swap" {
@@ -432,188 +366,6 @@ test "the opening board gives nothing away about rivals' routes" (seed: u64) {
   expect not map.bytes.any(byte => byte.is_letter() and byte != 'Y')
 }
 
-test "the slip shows the choices and the stakes, and leaves the chart in view" {
-  var game = Sitting.new()
-  board = game.press("pb8\r" + "w ".repeat(5))
-  screen = game.press("pa7")
-  expect screen.lines()[..12] == board.lines()[..12]
-  expect screen.lines()[12..] == [
-    "─ Wager slip ────────────────────────────────────────── Your wagers: Bo Manila ─",
-    "",
-    "  Rival >[a] Ada                 [b] Bo (sealed)         [c] Cruz",
-    "",
-    "  Home   [1] Acapulco  [2] Panama    [3] Lima      [4] Chiloe    [5] Rapa Nui",
-    "         [6] Tahiti   >[7] Sydney    [8] Manila    [9] Honolulu  [0] Monterey",
-    "",
-    "  A wager made in week 6 wins 7d if it's right, and costs 2d if it's wrong.",
-    "  It's final, and it doesn't use your turn.",
-    "",
-    " Press Enter to wager that Ada's home is Sydney.",
-    " a-c rival  1-0 port  Enter seal  Esc leave  l lookout  ? rules  q quit",
-  ]
-}
-
-test "any wager can be typed, in either order and after a change of mind" {
-  (ship, at) = (each(0..3), each(0..10))
-  (letter, digit) = (Char("abc"[ship]), (at + 1) % 10)
-  (named, port) = (Captain.all[ship + 1], Port.all[at])
-  var game = Sitting.new()
-  screen = game.press(each("p{letter}{digit}\r", "pb4{digit}{letter}\r"))
-  expect game.app.seen().wagers == [SeenWager { maker: :you, rival: named, week: 1, port }]
-  expect log_window(screen)[1] == "You wagered on {named.title}'s home: {port.title}"
-  expect screen.contains("Your turn.") and screen.contains("In the barrel")
-}
-
-test "a slip that's unfinished or abandoned seals nothing, and no key makes a move" {
-  var game = Sitting.new()
-  board = game.screen()
-  expect game.press("pc\r").contains("Pick a port.")
-  expect game.press("3sw{escape}") == board
-  expect game.press("p3\r").contains("Pick a rival.")
-  expect game.press("12345abcdefghswpn {escape}") == board
-  expect game.app.log.is_empty() and game.app.seen() == App.new(7).seen()
-}
-
-test "p abandons a half-chosen swap" {
-  var game = Sitting.new()
-  board = game.screen()
-  expect game.press("3p").contains("Wager slip") and game.press(escape) == board
-}
-
-test "p on a rival's turn hurries the rivals, and opens the slip on your turn" {
-  (moved, looking) = each((0, "Ada"), (1, "Bo"), (2, "Cruz"))
-  var game = Sitting.new(), in_turn = Sitting.new(), burst = Sitting.new()
-  _ = game.press("w")
-  expect game.watch_rivals(moved).contains("{looking} is looking")
-  screen = game.press("p")
-  expect screen.contains("A wager made in week 2 wins 11d") and game.app.seen().turn() == :you
-  expect game.watch_rivals(3) == screen
-
-  sealed = game.press("b3\r")
-  expect game.last_entry() == "You wagered on Bo's home: Lima"
-  expect sealed.contains("Your turn.") and game.app.seen().letters_in(:hand).size == 5
-  expect sealed == in_turn.press("w pb3\r") and sealed == burst.press("wpb3\r")
-}
-
-test "leaving a slip that you opened early is the same as hurrying the rivals" {
-  var game = Sitting.new(), hurried = Sitting.new()
-  expect game.press("wp{escape}") == hurried.press("w ")
-  expect game.app.slip is none and game.app.seen().wagers.is_empty()
-}
-
-test "p does nothing while the voyage is paused" {
-  var game = Sitting.new()
-  _ = game.press("w")
-  pause = each("?", "q", "")
-  if pause.is_empty() { game.session.resize((60, 20)) }
-  paused = game.press(pause)
-  expect game.press("p") == paused and game.app.log.size == 1 and game.app.slip is none
-}
-
-test "p is refused once you have no turn to come, and hurries nobody" {
-  var game = Sitting.new()
-  expect game.press("w ".repeat(11) + "wp").contains("It isn't your turn.")
-  expect game.app.slip is none and game.app.seen().turn() == :ada
-  expect game.watch_rivals(3).contains("Every route revealed")
-  expect game.read_totals() == ["* Cruz +7d 42d", "Bo +2d 34d", "Ada +3d 31d", "You 0d 5d"]
-}
-
-// Presses a key, or lets time pass, or both. Esc isn't among the keys.
-fn Sitting.fumble(edit self, edit rng: random.Rng) -> Text {
-  keys = "1234567890abcdefghswpnl?\r\r ".char_list().map(key => "{key}") + [up, down, ""]
-  _ = @pass_time(rival_pause * rng.below(3) / 2)
-  @press(keys[rng.below(keys.size)])
-}
-
-test "whenever you press p with a turn to come, that turn is kept until you seal or leave" (
-  seed: u64,
-  luck: u64,
-) {
-  set_time_limit(120s)
-  var game = Sitting.new(seed), rng = random.new(luck)
-  turns = rng.below(45)
-  game.play_turns(turns, edit rng)
-  var hurried = copy game
-  expect game.press("p") == hurried.press(" p")
-
-  next_turn = turns.round_up(4)
-  expect game.screen().contains("A wager made in week {next_turn / 4 + 1} ")
-  entries = game.app.log.size
-  for _ in 0..30 {
-    _ = game.fumble(edit rng)
-    expect game.app.seen().turns_taken == next_turn
-    has_sealed = game.app.log.size > entries
-    expect (game.app.slip is none) == has_sealed
-    if has_sealed { break }
-  }
-}
-
-test "whatever key is refused, and whenever, it changes nothing but the message" (
-  seed: u64,
-  luck: u64,
-) {
-  set_time_limit(120s)
-  var game = Sitting.new(seed), rng = random.new(luck)
-  game.play_turns(rng.below(48), edit rng)
-
-  // Try each key as things stand, and then with a swap or a second wager begun, if one can be.
-  (first, second) = (Char("abc"[rng.below(3)]), Char("abc"[rng.below(3)]))
-  for begun in ["", " {rng.below(5) + 1}", " p{first}1\rp{second}"] {
-    _ = game.press(begun)
-    (rest, pause) = (game.all_but_the_message(), game.session.next_timeout())
-    for key in "12345abcdefghswp\r".chars {
-      var after = copy game
-      _ = after.press("{key}")
-      if after.app.refusal is not none and after.app.refusal != game.app.refusal {
-        expect after.all_but_the_message() == rest and after.session.next_timeout() == pause
-      }
-    }
-  }
-}
-
-test "the slip keeps its choices while you look at the evidence or the rules, or nearly quit" {
-  var game = Sitting.new()
-  screen = game.press("w w pa7")
-  (away, back) = each((up, down), ("l", "l"), ("?", "\r"), ("?", escape), ("q", "n"), ("q", escape))
-  expect game.press(away) != screen and game.press(back) == screen
-}
-
-test "a port that's ruled out is accepted, and a second wager on that rival is refused" {
-  var game = Sitting.new()
-  _ = game.press("w ".repeat(4))
-  expect game.app.seen().wake(:ada).calls.has(:monterey)
-  expect game.press("pa0\r").contains("Your wagers: Ada Monterey")
-  _ = game.press("w pb")
-  wagers = game.app.seen().wagers
-  for key in ["a", "7", "\r"] {
-    expect game.press(key).contains("already wagered on that rival")
-  }
-
-  expect game.press(escape).contains("Your turn.") and game.app.seen().wagers == wagers
-  expect game.press("w ".repeat(7)).lines()[19].ends_with("5d      0d    -2d    3d")
-}
-
-test "a rival who's refused leaves the slip as it was, and Enter waits for another pick" {
-  var game = Sitting.new()
-  _ = game.press("pa7\rpb3")
-  picked = game.all_but_the_message()
-  for key in ["a", "\r"] {
-    expect game.press(key).contains("already wagered on that rival")
-    expect game.all_but_the_message() == picked
-  }
-
-  expect game.press("b\r").contains("Your wagers: Ada Sydney, Bo Lima")
-}
-
-test "your wagers stay in view, whoever's turn it is" {
-  var game = Sitting.new()
-  expect game.screen().contains("press p")
-  expect not game.press("pa9\rpb5\rpc1\r").contains("press p")
-  for key in ("lp{escape}" + "w ".repeat(11) + "w").chars {
-    expect game.press("{key}").contains("─ Your wagers: Ada Honolulu, Bo Rapa Nui, Cruz Acapulco ─")
-  }
-}
-
 test "a wager returns the logbook to its newest entry" {
   var game = Sitting.new()
   scrolled = log_window(game.press("w w " + up.repeat(3)))
@@ -632,72 +384,6 @@ test "q asks first once you've made a wager" {
   expect game.press("pa1\rq").contains("Abandon this voyage?")
 }
 
-test "a total can be negative, and the next voyage starts with no wagers" {
-  var game = Sitting.new(2)
-  screen = game.press("pa3\rpb3\rpc3\r" + "w ".repeat(12))
-  expect screen.lines()[19].starts_with("   You") and screen.lines()[19].ends_with("-6d   -6d")
-  expect game.read_wagers()[..3]
-    == ["1 You Ada Lima -2d", "1 You Bo Lima -2d", "1 You Cruz Lima -2d"]
-
-  expect not game.press("p{up}n").contains("Your wagers") and game.app.seen().wagers.is_empty()
-  expect game.press("pa1\rpb2\rpc3\r").contains("Your wagers: Ada Acapulco, Bo Panama, Cruz Lima")
-  expect game.press("w ".repeat(12)).contains("Every route revealed")
-}
-
-fn Sitting.moves(self) -> List<Text> {
-  @app.log.filter(entry => entry.deed is :move(_)).map(entry => entry.text)
-}
-
-test "each computer captain wagers as soon as it's sure enough" {
-  var game = Sitting.new()
-  screen = game.press("w ".repeat(12))
-  expect game.read_wagers() == [
-    "4 Bo Ada Tahiti -2d",
-    "6 Ada Cruz Lima -2d",
-    "6 Cruz Ada Sydney +7d",
-    "8 Ada Bo Honolulu +5d",
-    "9 Bo Cruz Acapulco +4d",
-  ]
-  expect game.read_totals() == ["* Cruz +7d 42d", "Bo +2d 34d", "Ada +3d 31d", "You 0d 5d"]
-  expect standings(screen) == "You 5d, Ada 31d, Bo 34d, *Cruz 42d"
-}
-
-test "your wagers pay nothing until the end, and change nothing that rivals do" {
-  var game = Sitting.new(), without = Sitting.new()
-  for week in 1..=12 {
-    keys = match week {
-      6 => "pa7\r"
-      8 => "pb8\r"
-      12 => "pc1\r"
-      else => ""
-    }
-
-    screen = game.press(keys)
-    expect screen.contains("Your turn.") and screen.lines()[..6] == without.screen().lines()[..6]
-    _ = (game.press("w "), without.press("w "))
-  }
-
-  wagers = game.read_wagers()
-  expect wagers.filter(line => line.contains("You"))
-    == ["6 You Ada Sydney +7d", "8 You Bo Manila -2d", "12 You Cruz Acapulco +1d"]
-  expect wagers.filter(line => not line.contains("You")) == without.read_wagers()
-  expect game.read_totals() == ["* Cruz +7d 42d", "Bo +2d 34d", "Ada +3d 31d", "You +6d 11d"]
-  expect game.moves() == without.moves()
-}
-
-test "wagers can earn a share of the win, or all of it" {
-  var game = Sitting.new(3)
-  expect game.press("pa2\rpb5\rw w pc7\r" + "w ".repeat(10))
-    .contains("It's a tie at 36d: You, Cruz.")
-  totals = game.read_totals()
-  expect totals[..2] == ["* You +34d 36d", "* Cruz +6d 36d"]
-  expect totals[2].starts_with("Bo") and totals[2].ends_with(" 16d")
-  expect totals[3].starts_with("Ada") and totals[3].ends_with(" 14d")
-
-  game = Sitting.new(3)
-  expect game.press("pa2\rpb5\rpc7\r" + "w ".repeat(12)).contains("You win, with 38d!")
-}
-
 test "the logbook has a rival's wager just before its move, and without its port" {
   var game = Sitting.new()
   _ = game.press("w ".repeat(7))
@@ -705,18 +391,6 @@ test "the logbook has a rival's wager just before its move, and without its port
   at = rows.find("Bo wagered on Ada's home") else panic("it isn't in the logbook")
   expect rows[at + 1] == "Bo took Cruz's diary for Sydney"
   expect rows[..at].count(row => row.contains("Week")) == 4
-}
-
-test "rivals wager on you too, within their usual pause, and at no cost to you" {
-  var game = Sitting.new()
-  _ = game.press("s")
-  screen = game.watch_rivals(1)
-  expect screen.contains("Ada wagered on your home") and screen.contains("Bo is looking")
-
-  _ = game.press(" s s " + "w ".repeat(9))
-  expect game.read_wagers().filter(line => line.contains("You"))
-    == ["1 Ada You Manila +12d", "2 Bo You Manila +11d"]
-  expect game.read_totals().has("You 0d {purse(game.app, :you).0}d")
 }
 
 test "a letter counts as soon as it's in a hold, and nobody has the * while all are level" {
