@@ -80,6 +80,36 @@ test "the board shows your route, and what each ship has been seen to do" {
   ]
 }
 
+test "README.md's example draws its picture" {
+  var game = Sitting.new(7)
+  expect game.press("c g s pb9\r").lines() == [
+    ` THE ISLAND MAIL BARREL         Your route: Lima > Acapulco > Honolulu > Manila`,
+    `      ╭── Monterey ──── Acapulco ──╮      ─ Week 4 of 12  standing before wagers`,
+    `      │     A C            2       │      > You   12d Manila`,
+    `  Honolulu      _\|/_  ┌──┐     Panama      Ada   13d Monterey Monterey`,
+    `     3           /|\   ╞══╡        │       *Bo    15d Manila`,
+    `   Manila         |    ╞══╡      Lima       Cruz  14d Monterey`,
+    `    4 B       ▄▄█████▄▄████▄▄     y       ─ Logbook from week 3 ──── ↑↓ scroll ─`,
+    `   Sydney    ~\Y/~\A/~\B/~\C/~  Chiloe     Bo left a poem for Panama`,
+    `      │                            │       Cruz wagered on your home`,
+    `      ╰─── Tahiti ───── Rapa Nui ──╯       Cruz left a diary for Honolulu`,
+    `                                           ── Week 4 ──`,
+    ` 1-4 your route  A bound for  a been to    You wagered on Bo's home: Honolulu`,
+    `─ In the barrel ───────────────────────────────────── Your wagers: Bo Honolulu ─`,
+    `╭[a]─────╮╭        ╮╭[c]─────╮╔[d]═════╗╭[e]─────╮╭[f]─────╮╭[g]─────╮╔[h]═════╗`,
+    `│Lima    │          │Panama  │║Acapulco║│Panama  ││Panama  ││Lima    │║Honolulu║`,
+    `│diary 5d│          │note  2d│║poem  4d║│diary 5d││poem  4d││diary 5d│║diary 5d║`,
+    `╰─You────╯╰        ╯╰─Ada────╯╚═Ada════╝╰─Bo─────╯╰─Bo─────╯╰─Cruz───╯╚═Cruz═══╝`,
+    `─ Your hand ───────────────────────────────────── ─ Your hold ──────────────────`,
+    `╭[1]─────╮╭[2]─────╮╭[3]─────╮╭[4]─────╮╭[5]─────╮╭────────╮╭        ╮╭        ╮`,
+    `│Honolulu││Panama  ││Panama  ││Manila  ││Honolulu││Manila  │`,
+    `│note  2d││bill  3d││poem  4d││diary 5d││bill  3d││poem  4d│`,
+    `╰────────╯╰────────╯╰────────╯╰────────╯╰────────╯╰─Cruz───╯╰        ╯╰        ╯`,
+    ` Your turn. Drop a letter, pick one up, or sail. To wager first, press p.`,
+    ` 1-5 drop  c-h take  s sail to Acapulco  w wait  l lookout  ? rules  q quit`,
+  ]
+}
+
 test "wagers don't bring a ship back from its port" {
   var game = Sitting.new()
   expect marks_at(game.press("w ".repeat(7)), :rapa_nui) == "B"

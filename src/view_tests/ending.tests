@@ -4,6 +4,7 @@ import ../mail { Captain }
 import ../samples { random_move }
 import ../view { prompt_row }
 import ./ledger { net, purse }
+import ./reading { standings }
 import ./sitting { Sitting, keys_for, random_wager_keys }
 
 test "the voyage ends with every route revealed and the postage totaled" {
@@ -24,6 +25,15 @@ test "the voyage ends with every route revealed and the postage totaled" {
     " Voyage 7 is over. It's a tie at 50d: Ada, Cruz.",
     " p wagers  n new voyage  q quit",
   ]
+}
+
+test "a tie between all four has every * in the table of totals, and none beside the chart" {
+  var game = Sitting.new(4389)
+  screen = game.press("pa6\rpb8\r" + "w ".repeat(10) + "pc6\rw w ")
+  expect screen.lines()[prompt_row]
+    == " Voyage 4389 is over. It's a tie at 30d: You, Ada, Bo, Cruz."
+  expect game.read_totals().all(row => row.starts_with("* ") and row.ends_with(" 30d"))
+  expect standings(screen) == "You 30d, Ada 30d, Bo 30d, Cruz 30d"
 }
 
 test "any moves can be typed, and end with the right ranking, totals and winners" (
@@ -67,4 +77,13 @@ test "n starts the next voyage, but only once this one is over" {
   expect game.app.seed == 7
   _ = game.play_to_the_end()
   expect game.press("n").contains("Week 1 of 12") and game.app.seed == 8
+}
+
+test "the voyage after the largest seed is voyage 0" {
+  var game = Sitting.new(18446744073709551615), first = Sitting.new(0)
+  expect game.press("w ".repeat(12))
+    .contains("Voyage 18446744073709551615 is over. Cruz wins, with 44d.")
+  expect game.press("n").contains("Your route: Sydney > Rapa Nui > Chiloe > Lima")
+  expect game.frame().runs() == first.frame().runs()
+  expect game.press("w ".repeat(12)).contains("Voyage 0 is over. Bo wins, with 48d.")
 }

@@ -45,3 +45,15 @@ test "the lookout doesn't hide the last moves of the voyage" {
   _ = game.press("l")
   expect game.play_to_the_end().contains("Logbook")
 }
+
+test "? and l do nothing on the last page, and the next voyage has the lookout as you left it" {
+  is_left_on = each(true, false)
+  var game = Sitting.new()
+  if is_left_on { _ = game.press("l") }
+  last_page = game.press("w ".repeat(12))
+  expect last_page.contains("Logbook") and not last_page.contains("%")
+  expect game.press("?") == last_page and game.press("l") == last_page
+
+  screen = game.press("n")
+  expect screen.contains("40%") == is_left_on and screen.contains("Logbook") == not is_left_on
+}

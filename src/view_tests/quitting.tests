@@ -28,3 +28,11 @@ test "q asks first even if the window is too small" {
   _ = game.press("qy")
   expect game.session.has_quit()
 }
+
+test "declining to quit from the rules goes back to the board" {
+  var game = Sitting.new()
+  board = game.press("w ")
+  expect game.press("?").contains("Press Enter to play.")
+  expect game.press("q").contains("Abandon this voyage?")
+  expect game.press("n") == board and not game.session.has_quit()
+}

@@ -31,9 +31,10 @@ pub fn Sitting.frame(edit self) -> Frame {
 
 pub fn Sitting.screen(edit self) -> Text { @frame().text() }
 
-// Returns the text on the screen after these keys are typed.
+// Returns the text on the screen after these keys are typed. As in main, Alt with a letter arrives
+// as Esc and then the letter.
 pub fn Sitting.press(edit self, keys: Str) -> Text {
-  @session.send_keys(keys)
+  @session.send_keys(keys, uses_alt: false)
   @screen()
 }
 

@@ -91,6 +91,25 @@ test "a rival who's refused leaves the slip as it was, and Enter waits for anoth
   expect game.press("b\r").contains("Your wagers: Ada Sydney, Bo Lima")
 }
 
+test "a port can be picked after a rival is refused, but the refusal stays and Enter still waits" {
+  var game = Sitting.new()
+  screen = game.press("pa7\rpb3a5")
+  expect screen.contains(">[b] Bo") and screen.contains(">[5] Rapa Nui") and screen.count(">[") == 2
+  expect screen.contains(
+    "You've already wagered on that rival. You get one on each, and it's final."
+  )
+  expect game.press("\r") == screen and game.app.log.size == 1
+  expect log_window(game.press("b\r"))[2] == "You wagered on Bo's home: Rapa Nui"
+}
+
+test "Alt with a letter leaves the slip, and then acts as that letter" {
+  var game = Sitting.new()
+  expect game.press("p").contains("Wager slip")
+  screen = game.press("{escape}c")
+  expect not screen.contains("Wager slip") and game.app.seen().wagers.is_empty()
+  expect log_window(screen)[1] == "You took Ada's bill for Lima"
+}
+
 test "p on a rival's turn hurries the rivals, and opens the slip on your turn" {
   (moved, looking) = each((0, "Ada"), (1, "Bo"), (2, "Cruz"))
   var game = Sitting.new(), in_turn = Sitting.new(), burst = Sitting.new()
