@@ -13,18 +13,29 @@ import ./voyage { Routes, Voyage }
 // What has the keyboard. The voyage only moves on at the board.
 pub type Mode = rules | board | confirming_quit
 
+// What the player has begun on their turn, and has yet to finish or cancel.
+pub type Draft =
+  | nothing
+  // They've chosen a letter to drop, and have yet to say which one to take back.
+  | swap(dropped: LetterId)
+  | wager(Slip)
+
 // A wager that the player is still filling in.
-pub data Slip { rival: Captain? = none, port: Port? = none }
+pub data Slip {
+  rival: Captain? = none,
+  port: Port? = none,
+  // The rival that the player last named, if they can't be wagered on. The earlier pick stays
+  // marked, but a wager is final, so it can't be sealed until they pick again.
+  refused_rival: Captain? = none,
+}
 
 pub type App {
   pub readonly seed: u64,
   voyage: Voyage,
   pub readonly log: List<logbook.Entry> = [],
-  // Why the player's last move or wager was refused, if it was.
+  pub readonly draft: Draft = :nothing,
+  // Why the player's last key was refused, if it was. It's only a message, and decides nothing.
   pub readonly refusal: rules.Refusal? = none,
-  // A letter that the player has chosen to drop, once they say which one to take back.
-  pub readonly swapping_in: LetterId? = none,
-  pub readonly slip: Slip? = none,
   pub mode: Mode = :rules,
   pub shows_guesses: Bool = false,
   // Once the voyage is over, whether the settled wagers are shown in place of the totals.
@@ -50,16 +61,14 @@ pub type App {
       }
     }
   }
-  // A refusal leaves the voyage, the logbook, a half-chosen swap and the slip as they were. A port
-  // is never refused, but picking one leaves a rival's refusal showing.
-  claim every method except [pick_port] {
+  // A refusal leaves the voyage, the logbook and the draft as they were.
+  claim every method {
     if @refusal is not none {
-      identical(@voyage, old @voyage)
-        and @log == old @log
-        and @swapping_in == old @swapping_in
-        and @slip == old @slip
+      identical(@voyage, old @voyage) and @log == old @log and @draft == old @draft
     }
   }
+  // No draft outlasts the player's turn.
+  claim @draft is :nothing or @voyage.outlook(:you).turn() == :you
 
 pub fn App.new(seed: u64) -> App {
   claim result.seed == seed and identical(result.voyage, Voyage.new(seed)) and result.log.is_empty()
@@ -104,57 +113,71 @@ pub fn App.attempt(edit self, move: Move) {
     voyage: @voyage,
     log: @log,
     refusal: @refusal,
-    swapping_in: if @refusal is none { none } else { old @swapping_in },
+    draft: if @refusal is none { :nothing } else { old @draft },
     log_top: if @refusal is none { none } else { old @log_top },
   })
 
   @play(:you, move) catch reason { @refusal = reason }
 }
 
+// Drops the letter, or begins a swap if there's no room for it in the barrel.
 pub fn App.choose_from_hand(edit self, id: LetterId) {
-  @attempt(:drop(id))
-  if @refusal == :barrel_full { (@refusal, @swapping_in) = (none, id) }
+  needs_swap = rules.refusal(@seen(), :drop(id)) == :barrel_full
+  if needs_swap { (@draft, @refusal) = (:swap(id), none) } else { @attempt(:drop(id)) }
 }
 
 pub fn App.choose_from_barrel(edit self, id: LetterId) {
-  @attempt(if @swapping_in is some(dropped) { :swap(dropped, id) } else { :pick_up(id) })
+  @attempt(if @draft is :swap(dropped) { :swap(dropped, id) } else { :pick_up(id) })
 }
 
-pub fn App.cancel(edit self) { (@refusal, @swapping_in) = (none, none) }
+// Abandons a swap or a slip, and dismisses a refusal.
+pub fn App.cancel(edit self) { (@draft, @refusal) = (:nothing, none) }
 
-// Abandons any half-chosen swap.
+// The slip takes the place of any half-chosen swap.
 pub fn App.open_slip(edit self) {
-  @refusal = rules.turn_refusal(@seen())
-  if @refusal is none { (@swapping_in, @slip) = (none, Slip {}) }
+  reason = rules.turn_refusal(@seen())
+  @refusal = reason
+  if reason is none { @draft = :wager(Slip {}) }
 }
 
-// A rival who can't be wagered on is refused at once.
 pub fn App.pick_rival(edit self, ship: Captain) {
-  slip = @slip else return
-  @refusal = rules.wager_refusal(@seen(), ship)
-  if @refusal is none { @slip = Slip { ..slip, rival: ship } }
+  // A rival who can't be wagered on is refused at once, and both picks stay as they were.
+  claim identical(self, App { ..old self, draft: @draft, refusal: @refusal })
+  claim if old @draft is :wager(was) and rules.wager_refusal(@seen(), ship) is not none {
+    @draft == :wager(Slip { ..was, refused_rival: ship })
+  }
+
+  :wager(slip) = @draft else return
+  picked = if rules.wager_refusal(@seen(), ship) is none {
+    Slip { rival: ship, port: slip.port }
+  } else {
+    Slip { ..slip, refused_rival: ship }
+  }
+
+  (@draft, @refusal) = (:wager(picked), none)
 }
 
 pub fn App.pick_port(edit self, port: Port) {
-  if edit @slip is some(slip) { slip.port = port }
+  :wager(slip) = @draft else return
+  (@draft, @refusal) = (:wager(Slip { ..slip, port }), none)
 }
 
-pub fn App.close_slip(edit self) { (@refusal, @slip) = (none, none) }
-
-// Makes the wager that's on the slip, if both its rival and its port have been picked. After a
-// refusal it waits for another pick, since the rival on the slip isn't the one that was last named.
+// Makes the wager that's on the slip, if that's ready.
 pub fn App.seal_slip(edit self) {
-  claim if old @refusal is none
-      and old @slip is some(Slip { rival: some(ship), port: some(port) }) {
+  claim if old @draft is :wager(Slip { rival: some(ship), port: some(port), refused_rival: none }) {
     identical(@voyage, after_wager(old @voyage, :you, ship, port))
   } else {
     identical(self, old self)
   }
 
-  if @refusal is not none { return }
-  some(Slip { rival: some(ship), port: some(port) }) = @slip else return
+  :wager(Slip { rival: some(ship), port: some(port), refused_rival: none }) = @draft else return
   @wager(:you, ship, port) catch reason { @refusal = reason }
-  if @refusal is none { @slip = none }
+}
+
+// Returns the refusal to show. A slip gives its own for as long as it's waiting for another rival.
+pub fn App.shown_refusal(self) -> rules.Refusal? {
+  :wager(Slip { refused_rival: some(ship), .. }) = @draft else return @refusal
+  rules.wager_refusal(@seen(), ship)
 }
 
 // Returns the computer captain whose turn it is, if it's one of theirs.
@@ -183,13 +206,7 @@ pub fn App.advance_rival(edit self) {
         and @log == old @log + [logbook.entry(captain, move, (old self).seen(), @seen())]
     }
 
-    is_as_chosen and identical(self, App {
-      ..old self,
-      voyage: @voyage,
-      log: @log,
-      refusal: none,
-      swapping_in: none,
-    })
+    is_as_chosen and identical(self, App { ..old self, voyage: @voyage, log: @log, refusal: none })
   } else {
     identical(self, old self)
   }
@@ -208,14 +225,14 @@ pub fn App.advance_rival(edit self) {
 fn App.play(edit self, captain: Captain, move: Move) {
   before = @seen()
   @voyage.play(captain, move)
-  @cancel()
+  (@draft, @refusal) = (:nothing, none)
   @log.push(logbook.entry(captain, move, before, @seen()))
   if captain is :you { @log_top = none }
 }
 
 fn App.wager(edit self, maker: Captain, ship: Captain, port: Port) {
   @voyage.wager(maker, ship, port)
-  @cancel()
+  (@draft, @refusal) = (:nothing, none)
   @log.push(logbook.wager_entry(@seen()))
   if maker is :you { @log_top = none }
 }

@@ -42,7 +42,7 @@ test "computer captains wager as the model does, and move as they would with no 
       var port = plain_wager(captain, seen.wake(ship))
       if captain is :you and rng.below(6) == 0 {
         port = rng.choice(Port.all)
-        game.slip = Slip { rival: ship, port }
+        game.draft = :wager(Slip { rival: ship, port })
         game.seal_slip()
       }
 

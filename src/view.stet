@@ -79,7 +79,8 @@ fn scroll_log(edit app: App, rows_down: Int) {
 fn is_lookout_shown(app: App) -> Bool { app.shows_guesses and app.seen().turn() is not none }
 
 fn handle_voyage_keys(edit app: App) {
-  if app.slip is none { handle_move_keys(edit app) } else { handle_slip_keys(edit app) }
+  if app.draft is :wager(_) { handle_slip_keys(edit app) } else { handle_move_keys(edit app) }
+  if ui.is_pressed(:escape) { app.cancel() }
   if ui.is_pressed(:char('l')) { app.shows_guesses = not app.shows_guesses }
   if ui.is_pressed(:char('?')) { app.mode = :rules }
 }
@@ -94,7 +95,6 @@ fn handle_slip_keys(edit app: App) {
   }
 
   if ui.is_pressed(:enter) { app.seal_slip() }
-  if ui.is_pressed(:escape) { app.close_slip() }
 }
 
 fn handle_move_keys(edit app: App) {
@@ -110,7 +110,6 @@ fn handle_move_keys(edit app: App) {
   if ui.is_pressed(:char('s')) { app.attempt(:sail) }
   if ui.is_pressed(:char('w')) { app.attempt(:wait) }
   if ui.is_pressed(:char('p')) { begin_wager(edit app) }
-  if ui.is_pressed(:escape) { app.cancel() }
 }
 
 // The slip opens even if p comes early, or the keys that were meant for it would make a move.
@@ -175,10 +174,10 @@ fn draw_board(edit frame: Frame, app: App) {
     }
   } else {
     sea.draw(edit frame, seen, app.ships_away())
-    if app.slip is some(picks) {
-      slip.draw(edit frame, seen, picks)
-    } else {
-      cards.draw(edit frame, seen, app.swapping_in)
+    match app.draft {
+      :nothing => cards.draw(edit frame, seen, swapping_in: none)
+      :swap(dropped) => cards.draw(edit frame, seen, swapping_in: dropped)
+      :wager(picks) => slip.draw(edit frame, seen, picks)
     }
 
     slip.draw_own_wagers(edit frame, seen)
@@ -203,7 +202,7 @@ fn prompt(app: App) -> Run {
     return Run { text: "Abandon this voyage?", style: ink.strong }
   }
 
-  if app.refusal is some(reason) {
+  if app.shown_refusal() is some(reason) {
     return Run { text: reason.message, style: Style { color: :red, bold: true } }
   }
 
@@ -213,16 +212,13 @@ fn prompt(app: App) -> Run {
     style: ink.strong,
   }
 
-  text: Text = if captain is not :you {
-    "{captain.title} is looking through the barrel..."
-  } else if app.slip is some(picks) {
-    slip.prompt(picks)
-  } else if app.swapping_in is not none {
-    "You have two letters in the barrel already. Which will you take back?"
-  } else if Captain.all.any(rival => rules.wager_refusal(seen, rival) is none) {
-    "Your turn. Drop a letter, pick one up, or sail. To wager first, press p."
-  } else {
-    "Your turn. Drop a letter, pick one up, or sail."
+  text: Text = match app.draft {
+    :swap(_) => "You have two letters in the barrel already. Which will you take back?"
+    :wager(picks) => slip.prompt(picks)
+    :nothing if captain is not :you => "{captain.title} is looking through the barrel..."
+    :nothing if Captain.all.any(rival => rules.wager_refusal(seen, rival) is none) =>
+      "Your turn. Drop a letter, pick one up, or sail. To wager first, press p."
+    :nothing => "Your turn. Drop a letter, pick one up, or sail."
   }
 
   Run { text, style: ink.strong_tint(captain) }
@@ -231,7 +227,6 @@ fn prompt(app: App) -> Run {
 // Returns the keys that matter now, and what they do.
 fn key_hints(app: App) -> List<(Text, Text)> {
   if app.mode is :confirming_quit { return [("y", "quit"), ("n", "keep playing")] }
-  if app.swapping_in is not none { return [("a b", "take back"), ("Esc", "cancel")] }
 
   seen = app.seen()
   captain = seen.turn() else return [
@@ -240,14 +235,18 @@ fn key_hints(app: App) -> List<(Text, Text)> {
     ("q", "quit"),
   ]
   var hints = List<(Text, Text)>()
-  if app.slip is not none {
-    hints += [("a-c", "rival"), ("1-0", "port"), ("Enter", "seal"), ("Esc", "leave")]
-  } else if captain is :you {
-    hints += [("1-5", "drop"), ("c-h", "take")]
-    if rules.refusal(seen, :sail) is none { hints.push(("s", "sail to {seen.next_port().title}")) }
-    hints.push(("w", "wait"))
-  } else {
-    hints.push(("Space", "hurry"))
+  match app.draft {
+    :swap(_) => return [("a b", "take back"), ("Esc", "cancel")]
+    :wager(_) => hints += [("a-c", "rival"), ("1-0", "port"), ("Enter", "seal"), ("Esc", "leave")]
+    :nothing if captain is not :you => hints.push(("Space", "hurry"))
+    :nothing => {
+      hints += [("1-5", "drop"), ("c-h", "take")]
+      if rules.refusal(seen, :sail) is none {
+        hints.push(("s", "sail to {seen.next_port().title}"))
+      }
+
+      hints.push(("w", "wait"))
+    }
   }
 
   hints

@@ -83,15 +83,6 @@ pub fn pick_port_keeps_secrets(edit a: App, edit b: App, port: Port) -> ProofOnl
   proof_only(if were_alike { look_alike(a, b) })
 }
 
-pub fn close_slip_keeps_secrets(edit a: App, edit b: App) -> ProofOnly<Bool> {
-  claim result
-
-  spec were_alike = look_alike(a, b)
-  a.close_slip()
-  b.close_slip()
-  proof_only(if were_alike { look_alike(a, b) })
-}
-
 // This holds even if the wager is right in one game and wrong in the other.
 pub fn seal_slip_keeps_secrets(edit a: App, edit b: App) -> ProofOnly<Bool> {
   claim result

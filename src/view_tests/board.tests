@@ -152,8 +152,8 @@ test "whatever is pressed, the board shows each of your letters and all of the b
     if game.app.mode is :rules or seen.turn() is none { continue }
 
     expect screen.contains("standing before wagers") == not game.app.shows_guesses
-    expect screen.contains("Wager slip") == (game.app.slip is not none)
-    if game.app.slip is not none { continue }
+    expect screen.contains("Wager slip") == (game.app.draft is :wager(_))
+    if game.app.draft is :wager(_) { continue }
 
     cards_drawn = screen.count("d│") + screen.count("d║")
     expect cards_drawn

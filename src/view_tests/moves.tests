@@ -32,7 +32,8 @@ test "whatever key is refused, and whenever, it changes nothing but the message"
     for key in "12345abcdefghswp\r".chars {
       var after = copy game
       _ = after.press("{key}")
-      if after.app.refusal is not none and after.app.refusal != game.app.refusal {
+      refusal = after.app.shown_refusal()
+      if refusal is not none and refusal != game.app.shown_refusal() {
         expect after.all_but_the_message() == rest and after.session.next_timeout() == pause
       }
     }

@@ -128,7 +128,7 @@ test "p on a rival's turn hurries the rivals, and opens the slip on your turn" {
 test "leaving a slip that you opened early is the same as hurrying the rivals" {
   var game = Sitting.new(), hurried = Sitting.new()
   expect game.press("wp{escape}") == hurried.press("w ")
-  expect game.app.slip is none and game.app.seen().wagers.is_empty()
+  expect game.app.draft is :nothing and game.app.seen().wagers.is_empty()
 }
 
 test "p does nothing while the voyage is paused" {
@@ -137,13 +137,13 @@ test "p does nothing while the voyage is paused" {
   pause = each("?", "q", "")
   if pause.is_empty() { game.session.resize((60, 20)) }
   paused = game.press(pause)
-  expect game.press("p") == paused and game.app.log.size == 1 and game.app.slip is none
+  expect game.press("p") == paused and game.app.log.size == 1 and game.app.draft is :nothing
 }
 
 test "p is refused once you have no turn to come, and hurries nobody" {
   var game = Sitting.new()
   expect game.press("w ".repeat(11) + "wp").contains("It isn't your turn.")
-  expect game.app.slip is none and game.app.seen().turn() == :ada
+  expect game.app.draft is :nothing and game.app.seen().turn() == :ada
   expect game.watch_rivals(3).contains("Every route revealed")
   expect game.read_totals() == ["* Cruz +7d 42d", "Bo +2d 34d", "Ada +3d 31d", "You 0d 5d"]
 }
@@ -166,7 +166,7 @@ test "whenever you press p with a turn to come, that turn is kept until you seal
     _ = game.fumble(edit rng)
     expect game.app.seen().turns_taken == next_turn
     has_sealed = game.app.log.size > entries
-    expect (game.app.slip is none) == has_sealed
+    expect (game.app.draft is :wager(_)) == not has_sealed
     if has_sealed { break }
   }
 }

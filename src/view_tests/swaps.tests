@@ -48,7 +48,7 @@ test "after a refusal, the other keys do what they'd have done to the swap" {
   var game = Sitting.new(), unrefused = Sitting.new()
   _ = (game.press("1c"), unrefused.press("1"))
   for key in keys { expect game.press(key) == unrefused.press(key) }
-  expect game.last_entry() == entry and game.app.swapping_in is none
+  expect game.last_entry() == entry and game.app.draft is :nothing
 }
 
 test "p abandons a half-chosen swap" {
