@@ -1,4 +1,6 @@
 // The whole game, including its secrets. Other modules see it only through an Outlook.
+part proofs/voyage, proofs/voyage_terms
+
 import random
 import ./chart { Leg, Port, Route, port_count, route_count, route_length }
 import ./guess
@@ -50,71 +52,6 @@ pub type Voyage {
       @wagers[earlier].maker != wager.maker or @wagers[earlier].rival != wager.rival
     }
   }
-
-spec fn has_room(letters: [Letter], captain: Captain) -> Bool {
-  count_written(letters, captain, :hand) <= hand_limit
-    and count_written(letters, captain, :barrel) <= barrel_limit
-    and count_held(letters, captain) <= hold_limit
-}
-
-spec fn count_written(letters: [Letter], writer: Captain, place: Place) -> Int {
-  letters.count(letter => letter.place == place and letter.writer == writer)
-}
-
-spec fn count_held(letters: [Letter], carrier: Captain) -> Int {
-  letters.count(letter => letter.place == :hold(carrier))
-}
-
-// The ways that one move can take a letter from one place to another. A pickup on the very last
-// turn is delivered at once.
-spec fn can_go(from: Place, to: Place) -> Bool {
-  match from {
-    :hand => to is :hand | :barrel
-    :barrel => true
-    :hold(carrier) => to == from or to == :destination(carrier)
-    :destination(_) => to == from
-  }
-}
-
-// The moves that README.md allows. This is said of the game itself, where rules.stet works from
-// what the mover sees.
-spec fn is_legal(game: Voyage, mover: Captain, move: Move) -> Bool {
-  (letters, leg) = (game.letters, game.wakes[Int(mover)].calls.size)
-  game.turns_taken < turn_count and game.turns_taken % captain_count == Int(mover) and match move {
-    :drop(id) =>
-      is_own(letters, id, mover, :hand) and count_written(letters, mover, :barrel) < barrel_limit
-    :swap(dropped, withdrawn) => is_own(letters, dropped, mover, :hand)
-      and is_own(letters, withdrawn, mover, :barrel)
-      and count_written(letters, mover, :barrel) == barrel_limit
-    :pick_up(id) => id < letters.size
-      and letters[id].place is :barrel
-      and letters[id].writer != mover
-      and game.routes[Int(mover)].is_bound_for(letters[id].port, from: leg)
-      and count_held(letters, mover) < hold_limit
-    :sail => leg < route_length - 1
-    :wait => true
-  }
-}
-
-spec fn is_own(letters: [Letter], id: Int, writer: Captain, place: Place) -> Bool {
-  0 <= id < letters.size and letters[id].writer == writer and letters[id].place == place
-}
-
-// Where a move puts the letter `id`, which is `letter`. `next_port` is the mover's.
-spec fn place_after(letter: Letter, id: Int, mover: Captain, move: Move, next_port: Port) -> Place {
-  match move {
-    :drop(dropped) | :swap(dropped, _) if id == dropped => :barrel
-    :swap(_, withdrawn) if id == withdrawn => :hand
-    :pick_up(taken) if id == taken => :hold(mover)
-    :sail if letter.place == :hold(mover) and letter.port == next_port => :destination(mover)
-    else => letter.place
-  }
-}
-
-// What README.md says that a wager wins or costs, without the code's constants.
-spec fn worth(wager: Wager, routes: Routes) -> Int {
-  if wager.port == routes[Int(wager.rival)].port(3) { 13 - wager.week } else { -2 }
-}
 
 // The barrel starts full, so that there's something to take, and to learn from, on the first turn.
 pub fn Voyage.new(seed: u64) -> Voyage {
@@ -177,135 +114,6 @@ pub fn Voyage.outlook(self, captain: Captain) -> Outlook {
       wager.sealed(captain)
     }),
   }
-}
-
-// Rivals' routes, the letters in their hands, the ports in their wagers and the luck to come make
-// no difference to what a captain sees, apart from the wagers that are opened at the end.
-pub proof fn secrets_stay_hidden(a: Voyage, b: Voyage, captain: Captain) {
-  require a.routes[Int(captain)] == b.routes[Int(captain)]
-  require a.wakes == b.wakes and a.turns_taken == b.turns_taken
-  require a.letters.size == b.letters.size
-  require every id, letter in a.letters {
-    letter == b.letters[id] or (is_secret(letter, captain) and is_secret(b.letters[id], captain))
-  }
-
-  require a.wagers.size == b.wagers.size
-  require every at, made in a.wagers {
-    made == Wager { ..b.wagers[at], port: made.port }
-      and if made.maker == captain { made.port == b.wagers[at].port }
-  }
-
-  claim if a.turns_taken < turn_count { a.outlook(captain) == b.outlook(captain) }
-  claim Outlook { ..a.outlook(captain), wagers: [] } == Outlook { ..b.outlook(captain), wagers: [] }
-}
-
-// Nobody who watches a ship is ever told that it won't call at a port that's really ahead of it.
-pub proof fn guesses_never_mislead(game: Voyage, watcher: Captain, ship: Captain, leg: Leg) {
-  require leg >= game.wakes[Int(ship)].calls.size
-
-  claim guess.chance_bound_for(game.outlook(watcher).wake(ship), game.routes[Int(ship)].port(leg))
-    > 0
-}
-
-// Whoever adds it up, a captain's postage is that on the delivered letters that they wrote or
-// carried. Their total adds each of their own wagers once, when the voyage is over and no sooner.
-pub proof fn totals_are_true(game: Voyage, viewer: Captain, captain: Captain) {
-  spec earned = postage.earnings(game.outlook(viewer), captain)
-  claim earned.postage() == game.letters.sum(letter => {
-    if letter.place is :destination(carrier) and (carrier == captain or letter.writer == captain) {
-      letter.kind.postage
-    } else {
-      0
-    }
-  })
-
-  claim earned.total()
-    == earned.postage() + game.wagers.sum(made => {
-      if game.turns_taken == turn_count and made.maker == captain {
-        worth(made, game.routes)
-      } else {
-        0
-      }
-    })
-}
-
-// Whatever others wager, a captain who has made no wrong wager keeps all of their postage.
-pub proof fn only_wrong_wagers_cost(game: Voyage, viewer: Captain, captain: Captain) {
-  require every made in game.wagers {
-    if made.maker == captain { made.port == game.routes[Int(made.rival)].port(3) }
-  }
-
-  spec earned = postage.earnings(game.outlook(viewer), captain)
-  claim earned.total() >= earned.postage()
-}
-
-// Whoever adds it up, a standing counts each letter that the captain wrote or carried once, from
-// when it's picked up. Wagers are left out until the end, when it's the captain's final total.
-pub proof fn standings_are_true(game: Voyage, viewer: Captain, captain: Captain) {
-  spec seen = game.outlook(viewer)
-  claim if game.turns_taken < turn_count {
-    postage.standing(seen, captain) == game.letters.sum(letter => credit(letter, captain))
-  } else {
-    postage.standing(seen, captain) == postage.earnings(seen, captain).total()
-  }
-}
-
-spec fn credit(letter: Letter, captain: Captain) -> Int {
-  match letter.place {
-    :hold(carrier) | :destination(carrier) if carrier == captain or letter.writer == captain =>
-      letter.kind.postage
-    else => 0
-  }
-}
-
-// Before the end, a pickup adds the letter's postage to two standings, and no other move changes
-// any. So none ever falls, and landing a letter doesn't count it again. This is only here to be
-// proved.
-pub fn only_pickups_change_standings(
-  edit game: Voyage,
-  mover: Captain,
-  move: Move,
-  captain: Captain,
-) {
-  claim if succeeds and game.turns_taken < turn_count {
-    postage.standing(game.outlook(:you), captain)
-      == postage.standing((old game).outlook(:you), captain)
-        + gain((old game).letters, mover, move, captain)
-  }
-
-  spec before = game
-  game.play(mover, move)
-  proof standings_are_true(before, :you, captain)
-  proof standings_are_true(game, :you, captain)
-  spec gained = gain(before.letters, mover, move, captain)
-  spec was = before.letters.map(letter => credit(letter, captain))
-  spec now = game.letters.map(letter => credit(letter, captain))
-  prove every id in was.size..now.size { now[id] == 0 }
-  prove now[was.size..].sum() == 0
-  prove now == now[..was.size] + now[was.size..]
-  prove if move is :pick_up(id) {
-    now == was.with_item_at(id, was[id] + gained)
-  } else {
-    now[..was.size] == was
-  }
-
-  prove now.sum() == was.sum() + gained
-  prove game.letters.sum(letter => credit(letter, captain))
-    == before.letters.sum(letter => credit(letter, captain)) + gained
-}
-
-spec fn gain(letters: [Letter], mover: Captain, move: Move, captain: Captain) -> Int {
-  if move is :pick_up(id)
-      and letters.get(id) is some(letter)
-      and (captain == mover or captain == letter.writer) {
-    letter.kind.postage
-  } else {
-    0
-  }
-}
-
-spec fn is_secret(letter: Letter, from: Captain) -> Bool {
-  letter.place is :hand and letter.writer != from
 }
 
 fn as_seen_by(captain: Captain, letter: Letter) -> Letter? {
