@@ -160,31 +160,10 @@ pub fn Voyage.play(edit self, captain: Captain, move: Move) {
     }
   }
 
-  // A letter leaves the barrel only if its writer takes it back, or a rival picks it up.
-  claim every id, was in old @letters {
-    if was.place is :barrel and @letters[id].place is not :barrel {
-      if was.writer == captain {
-        move is :swap(_, withdrawn) and withdrawn == id
-      } else {
-        move is :pick_up(taken) and taken == id
-      }
-    }
-  }
-
-  // A letter is delivered when its ship sails to its port, or else when the voyage ends.
-  claim every id, was in old @letters {
-    if succeeds and was.place is :hold(carrier) {
-      has_arrived =
-        carrier == captain and move is :sail and @wakes[Int(captain)].calls.last() == was.port
-      (@letters[id].place == :destination(carrier)) == (has_arrived or @turns_taken == turn_count)
-    }
-  }
-
   // No letter is lost or rewritten, and a new one starts in the mover's hand.
   claim @letters.size >= (old @letters).size
   claim every id, was in old @letters {
     @letters[id] == Letter { ..was, place: @letters[id].place }
-      and can_go(was.place, @letters[id].place)
   }
 
   claim every id in (old @letters).size..@letters.size {

@@ -16,17 +16,6 @@ spec fn count_held(letters: [Letter], carrier: Captain) -> Int {
   letters.count(letter => letter.place == :hold(carrier))
 }
 
-// The ways that one move can take a letter from one place to another. A pickup on the very last
-// turn is delivered at once.
-spec fn can_go(from: Place, to: Place) -> Bool {
-  match from {
-    :hand => to is :hand | :barrel
-    :barrel => true
-    :hold(carrier) => to == from or to == :destination(carrier)
-    :destination(_) => to == from
-  }
-}
-
 // The moves that README.md allows. This is said of the game itself, where rules.stet works from
 // what the mover sees.
 spec fn is_legal(game: Voyage, mover: Captain, move: Move) -> Bool {
