@@ -134,48 +134,13 @@ pub fn Voyage.play(edit self, captain: Captain, move: Move) {
 
   claim @routes == old @routes and @wagers == old @wagers
 
-  // A wake records the ship's own pickups and sailings, and nothing else.
-  claim every ship in 0..captain_count {
-    (was, now) = ((old @wakes)[ship], @wakes[ship])
-    has_moved = succeeds and ship == Int(captain)
-    now.calls
-        == was.calls
-          + (if has_moved and move is :sail { [@routes[ship].port(was.next_leg())] } else { [] })
-      and now.pickups
-        == was.pickups + (if has_moved and move is :pick_up(id) { [@letters[id].port] } else { [] })
-  }
+  // Everyone sees a pickup or a sailing, and each letter goes where the move sends it.
+  claim if succeeds { wakes_record_move(old self, self, captain, move) }
+  claim if succeeds { letters_follow_move(old self, self, captain, move) }
 
-  // A move moves the letters that it names, and leaves the others where they were, except that the
-  // last move also empties every hold.
-  claim every id, was in old @letters {
-    next_port = @routes[Int(captain)].port((old @wakes)[Int(captain)].next_leg())
-    place = place_after(was, id, captain, move, next_port)
-    if succeeds {
-      @letters[id].place
-        == if @turns_taken == turn_count and place is :hold(carrier) {
-          :destination(carrier)
-        } else {
-          place
-        }
-    }
-  }
-
-  // No letter is lost or rewritten, and a new one starts in the mover's hand.
-  claim @letters.size >= (old @letters).size
-  claim every id, was in old @letters {
-    @letters[id] == Letter { ..was, place: @letters[id].place }
-  }
-
-  claim every id in (old @letters).size..@letters.size {
-    @letters[id].writer == captain and @letters[id].place is :hand
-  }
-
-  // Letters are only written in port, where they fill the hand.
-  claim if succeeds and move is :sail {
-    count_written(@letters, captain, :hand) == hand_limit
-  } else {
-    @letters.size == (old @letters).size
-  }
+  // No letter is lost or rewritten, and new ones are only written in port.
+  claim keeps_every_letter(old @letters, @letters)
+  claim if succeeds { writes_only_in_port(old @letters, @letters, captain, move) }
 
   if rules.refusal(@outlook(captain), move) is some(reason) { fail reason }
 

@@ -40,6 +40,35 @@ spec fn is_own(letters: [Letter], id: Int, writer: Captain, place: Place) -> Boo
   0 <= id < letters.size and letters[id].writer == writer and letters[id].place == place
 }
 
+// A wake records the ship's own pickups and sailings, and nothing else.
+spec fn wakes_record_move(before: Voyage, after: Voyage, mover: Captain, move: Move) -> Bool {
+  every ship in 0..captain_count {
+    (was, now, has_moved) = (before.wakes[ship], after.wakes[ship], ship == Int(mover))
+    next_port = before.routes[ship].port(was.next_leg())
+    now.calls == was.calls + (if has_moved and move is :sail { [next_port] } else { [] })
+      and if has_moved and move is :pick_up(id) {
+        after.letters.get(id) is some(taken) and now.pickups == was.pickups + [taken.port]
+      } else {
+        now.pickups == was.pickups
+      }
+  }
+}
+
+// A move moves the letters that it names, and leaves the others where they were, except that the
+// last move also empties every hold.
+spec fn letters_follow_move(before: Voyage, after: Voyage, mover: Captain, move: Move) -> Bool {
+  next_port = before.routes[Int(mover)].port(before.wakes[Int(mover)].next_leg())
+  after.letters.size >= before.letters.size and every id, was in before.letters {
+    place = place_after(was, id, mover, move, next_port)
+    after.letters[id].place
+      == if after.turns_taken == turn_count and place is :hold(carrier) {
+        :destination(carrier)
+      } else {
+        place
+      }
+  }
+}
+
 // Where a move puts the letter `id`, which is `letter`. `next_port` is the mover's.
 spec fn place_after(letter: Letter, id: Int, mover: Captain, move: Move, next_port: Port) -> Place {
   match move {
@@ -48,6 +77,23 @@ spec fn place_after(letter: Letter, id: Int, mover: Captain, move: Move, next_po
     :pick_up(taken) if id == taken => :hold(mover)
     :sail if letter.place == :hold(mover) and letter.port == next_port => :destination(mover)
     else => letter.place
+  }
+}
+
+// Only a letter's place ever changes.
+spec fn keeps_every_letter(before: [Letter], after: [Letter]) -> Bool {
+  after.size >= before.size
+    and every id, was in before { after[id] == Letter { ..was, place: after[id].place } }
+}
+
+// A sailing fills the mover's hand with new letters, and no other move adds any.
+spec fn writes_only_in_port(before: [Letter], after: [Letter], mover: Captain, move: Move) -> Bool {
+  if move is :sail {
+    count_written(after, mover, :hand) == hand_limit and every id in before.size..after.size {
+      after[id].writer == mover and after[id].place is :hand
+    }
+  } else {
+    after.size == before.size
   }
 }
 
