@@ -37,7 +37,7 @@ pub type App {
   // Why the player's last key was refused, if it was. It's only a message, and decides nothing.
   pub readonly refusal: rules.Refusal? = none,
   pub mode: Mode = :rules,
-  pub shows_guesses: Bool = false,
+  pub shows_lookout: Bool = false,
   // Once the voyage is over, whether the settled wagers are shown in place of the totals.
   pub shows_wagers: Bool = false,
   // The row that the logbook is scrolled back to, or none if it follows the newest entry.
@@ -91,7 +91,7 @@ pub fn App.start_next_voyage(edit self) {
   // It's the deal that the new seed names, and not the one whose routes were just revealed.
   claim @seed == old @seed +% 1 and identical(@voyage, Voyage.new(@seed)) and @log.is_empty()
 
-  self = App { ..App.new(@seed +% 1), mode: :board, shows_guesses: @shows_guesses }
+  self = App { ..App.new(@seed +% 1), mode: :board, shows_lookout: @shows_lookout }
 }
 
 // A ship that sails is away until its next turn.

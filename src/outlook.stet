@@ -34,6 +34,8 @@ pub fn Outlook.turn(self) -> Captain? {
   if @turns_taken < turn_count { Captain.all[@turns_taken % captain_count] } else { none }
 }
 
+pub fn Outlook.is_over(self) -> Bool { @turn() is none }
+
 // Counts the turn that's about to be taken.
 pub fn Outlook.turns_left(self, captain: Captain) -> Size {
   (turn_count - @turns_taken + Int(captain)) / captain_count

@@ -44,7 +44,7 @@ fn handle_quit_keys(edit app: App) {
     if ui.is_pressed(:char('y')) { ui.quit() }
     if ui.is_pressed(:char('n')) or ui.is_pressed(:escape) { app.mode = :board }
   } else if ui.is_pressed(:char('q')) {
-    is_under_way = not app.log.is_empty() and app.revealed_routes() is none
+    is_under_way = not app.log.is_empty() and not app.seen().is_over()
     if is_under_way { app.mode = :confirming_quit } else { ui.quit() }
   }
 }
@@ -62,7 +62,7 @@ fn handle_keys(edit app: App) {
 
   if ui.is_pressed(:up) { scroll_log(edit app, -1) }
   if ui.is_pressed(:down) { scroll_log(edit app, 1) }
-  if app.revealed_routes() is not none {
+  if app.seen().is_over() {
     if ui.is_pressed(:char('n')) { app.start_next_voyage() }
     if ui.is_pressed(:char('p')) { app.shows_wagers = not app.shows_wagers }
   } else {
@@ -72,16 +72,16 @@ fn handle_keys(edit app: App) {
 }
 
 fn scroll_log(edit app: App, rows_down: Int) {
-  if is_lookout_shown(app) { app.shows_guesses = false }
+  if is_lookout_shown(app) { app.shows_lookout = false }
   app.log_top = panel.scroll_log(app.log, app.log_top, rows_down)
 }
 
-fn is_lookout_shown(app: App) -> Bool { app.shows_guesses and app.seen().turn() is not none }
+fn is_lookout_shown(app: App) -> Bool { app.shows_lookout and not app.seen().is_over() }
 
 fn handle_voyage_keys(edit app: App) {
   if app.draft is :wager(_) { handle_slip_keys(edit app) } else { handle_move_keys(edit app) }
   if ui.is_pressed(:escape) { app.cancel() }
-  if ui.is_pressed(:char('l')) { app.shows_guesses = not app.shows_guesses }
+  if ui.is_pressed(:char('l')) { app.shows_lookout = not app.shows_lookout }
   if ui.is_pressed(:char('?')) { app.mode = :rules }
 }
 
@@ -119,8 +119,9 @@ fn begin_wager(edit app: App) {
 }
 
 fn pace_rivals(edit app: App) {
-  // The timer is named after the turn, so each captain gets a whole pause.
-  if ui.after("turn {app.log.size}", rival_pause) { take_rival_turn(edit app) }
+  // A new name starts a new timer. Each move adds to the logbook, as each wager does, so every
+  // captain gets a whole pause.
+  if ui.after("entry {app.log.size}", rival_pause) { take_rival_turn(edit app) }
   if ui.is_pressed(:char(' ')) { hurry_rivals(edit app) }
 }
 
@@ -143,12 +144,13 @@ fn draw_centered(edit frame: Frame, app: App) {
 // While a voyage lasts, what's hidden from the player makes no difference to any cell of the
 // screen.
 pub proof fn screen_keeps_secrets(frame: Frame, a: App, b: App) {
-  require look_alike(a, b) and a.seen().turn() is not none
+  require look_alike(a, b) and not a.seen().is_over()
 
   claim identical(drawn(frame, a), drawn(frame, b))
   claim small_window_prompt(a) == small_window_prompt(b)
 }
 
+// Returns the frame after drawing on it. This is only for the claim above, which can't edit.
 fn drawn(take frame: Frame, app: App) -> Frame {
   var drawing = frame
   draw_centered(edit drawing, app)
@@ -159,13 +161,14 @@ fn draw_board(edit frame: Frame, app: App) {
   seen = app.seen()
   draw_title(edit frame, seen)
   if is_lookout_shown(app) {
-    panel.draw_guesses(edit frame, seen)
+    panel.draw_lookout(edit frame, seen)
   } else {
     panel.draw_captains(edit frame, seen)
     panel.draw_log(edit frame, app.log, app.log_top)
   }
 
-  if app.revealed_routes() is some(routes) {
+  if seen.is_over() {
+    routes = app.revealed_routes() else panic("the routes are revealed when a voyage ends")
     sea.draw_revealed(edit frame, routes)
     if app.shows_wagers {
       reckoning.draw_wagers(edit frame, seen)
@@ -207,11 +210,11 @@ fn prompt(app: App) -> Run {
   }
 
   seen = app.seen()
-  captain = seen.turn() else return Run {
-    text: "Voyage {app.seed} is over. {reckoning.verdict(seen)}",
-    style: ink.strong,
+  if seen.is_over() {
+    return Run { text: "Voyage {app.seed} is over. {reckoning.verdict(seen)}", style: ink.strong }
   }
 
+  captain = app.rival_to_move() else :you
   text: Text = match app.draft {
     :swap(_) => "You have two letters in the barrel already. Which will you take back?"
     :wager(picks) => slip.prompt(picks)
@@ -229,16 +232,19 @@ fn key_hints(app: App) -> List<(Text, Text)> {
   if app.mode is :confirming_quit { return [("y", "quit"), ("n", "keep playing")] }
 
   seen = app.seen()
-  captain = seen.turn() else return [
-    ("p", if app.shows_wagers { "totals" } else { "wagers" }),
-    ("n", "new voyage"),
-    ("q", "quit"),
-  ]
+  if seen.is_over() {
+    return [
+      ("p", if app.shows_wagers { "totals" } else { "wagers" }),
+      ("n", "new voyage"),
+      ("q", "quit"),
+    ]
+  }
+
   var hints = List<(Text, Text)>()
   match app.draft {
     :swap(_) => return [("a b", "take back"), ("Esc", "cancel")]
     :wager(_) => hints += [("a-c", "rival"), ("1-0", "port"), ("Enter", "seal"), ("Esc", "leave")]
-    :nothing if captain is not :you => hints.push(("Space", "hurry"))
+    :nothing if seen.turn() != :you => hints.push(("Space", "hurry"))
     :nothing => {
       hints += [("1-5", "drop"), ("c-h", "take")]
       if rules.refusal(seen, :sail) is none {
@@ -250,5 +256,5 @@ fn key_hints(app: App) -> List<(Text, Text)> {
   }
 
   hints
-    + [("l", if app.shows_guesses { "logbook" } else { "lookout" }), ("?", "rules"), ("q", "quit")]
+    + [("l", if app.shows_lookout { "logbook" } else { "lookout" }), ("?", "rules"), ("q", "quit")]
 }

@@ -15,7 +15,7 @@ const log_lines = 5
 // Shows each captain's standing, and the ports that their cargo is for.
 pub fn draw_captains(edit frame: Frame, seen: Outlook) {
   ink.heading(edit frame, left, 1, width, "Week {seen.week()} of {week_count}")
-  if seen.turn() is none {
+  if seen.is_over() {
     frame.put(left + 17, 1, " standing and cargo ", ink.faint)
   } else {
     frame.put(left + 15, 1, " standing before wagers", ink.faint)
@@ -83,8 +83,8 @@ fn log_rows(log: [logbook.Entry]) -> List<LogRow> {
   rows
 }
 
-// Shows the guesses that the computer captains make, for a player who wants the help.
-pub fn draw_guesses(edit frame: Frame, seen: Outlook) {
+// The lookout gives the odds that the computer captains go by, for a player who wants the help.
+pub fn draw_lookout(edit frame: Frame, seen: Outlook) {
   ink.heading(edit frame, left, 1, width, "Week {seen.week()}")
   for port in Port.all { frame.put(left + 1, 2 + Int(port), port.title, ink.plain) }
   for at, captain in Captain.all.filter(captain => captain != seen.captain) {

@@ -151,7 +151,7 @@ test "whatever is pressed, the board shows each of your letters and all of the b
     expect screen.contains("settled") == (seen.turn() is none and game.app.shows_wagers)
     if game.app.mode is :rules or seen.turn() is none { continue }
 
-    expect screen.contains("standing before wagers") == not game.app.shows_guesses
+    expect screen.contains("standing before wagers") == not game.app.shows_lookout
     expect screen.contains("Wager slip") == (game.app.draft is :wager(_))
     if game.app.draft is :wager(_) { continue }
 
