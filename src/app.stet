@@ -94,6 +94,9 @@ pub fn App.start_next_voyage(edit self) {
   self = App { ..App.new(@seed +% 1), mode: :board, shows_lookout: @shows_lookout }
 }
 
+// The last pages have the logbook, even if the lookout was left on.
+pub fn App.is_lookout_shown(self) -> Bool { @shows_lookout and not @seen().is_over() }
+
 // A ship that sails is away until its next turn.
 pub fn App.ships_away(self) -> List<Captain> {
   moves = @log.filter(entry => entry.deed is :move(_))

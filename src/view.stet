@@ -1,8 +1,9 @@
-// What the screen shows, and what each key does.
+// What the screen shows.
 import extra/term_ui as ui
-import extra/tui { Frame, Key, Run, Style }
+import extra/tui { Frame, Run, Style }
 import ./app { App, look_alike }
-import ./chart { Port, route_length }
+import ./chart { route_length }
+import ./keys
 import ./mail { Captain }
 import ./outlook { Outlook }
 import ./rules
@@ -14,9 +15,6 @@ import ./screen/rules_page
 import ./screen/sea
 import ./screen/slip
 
-// Long enough to follow each computer captain's move.
-pub const rival_pause = 900ms
-
 pub const prompt_row = 22
 const keys_row = 23
 
@@ -25,10 +23,10 @@ pub fn show(edit app: App) {
   ui.with_size((columns, rows) => {
     if columns < board_columns or rows < board_rows {
       ui.text(small_window_prompt(app))
-      handle_quit_keys(edit app)
+      keys.handle_quit_keys(edit app)
     } else {
       ui.canvas((edit frame) => draw_centered(edit frame, app))
-      handle_keys(edit app)
+      keys.handle_keys(edit app)
     }
   })
 }
@@ -36,102 +34,6 @@ pub fn show(edit app: App) {
 fn small_window_prompt(app: App) -> Text {
   if app.mode is :confirming_quit { return "Abandon this voyage? Press y or n." }
   "Please enlarge the window to {board_columns} by {board_rows}, or press q to quit."
-}
-
-// q is next to keys that make moves, so it asks before it ends a voyage that's under way.
-fn handle_quit_keys(edit app: App) {
-  if app.mode is :confirming_quit {
-    if ui.is_pressed(:char('y')) { ui.quit() }
-    if ui.is_pressed(:char('n')) or ui.is_pressed(:escape) { app.mode = :board }
-  } else if ui.is_pressed(:char('q')) {
-    is_under_way = not app.log.is_empty() and not app.seen().is_over()
-    if is_under_way { app.mode = :confirming_quit } else { ui.quit() }
-  }
-}
-
-fn handle_keys(edit app: App) {
-  was_asking = app.mode is :confirming_quit
-  handle_quit_keys(edit app)
-  if was_asking { return }
-
-  if app.mode is :rules {
-    closing_keys: List<Key> = [:enter, :escape, :char(' '), :char('?')]
-    if closing_keys.any(key => ui.is_pressed(key)) { app.mode = :board }
-    return
-  }
-
-  if ui.is_pressed(:up) { scroll_log(edit app, -1) }
-  if ui.is_pressed(:down) { scroll_log(edit app, 1) }
-  if app.seen().is_over() {
-    if ui.is_pressed(:char('n')) { app.start_next_voyage() }
-    if ui.is_pressed(:char('p')) { app.shows_wagers = not app.shows_wagers }
-  } else {
-    handle_voyage_keys(edit app)
-    if app.rival_to_move() is not none { pace_rivals(edit app) }
-  }
-}
-
-fn scroll_log(edit app: App, rows_down: Int) {
-  if is_lookout_shown(app) { app.shows_lookout = false }
-  app.log_top = panel.scroll_log(app.log, app.log_top, rows_down)
-}
-
-fn is_lookout_shown(app: App) -> Bool { app.shows_lookout and not app.seen().is_over() }
-
-fn handle_voyage_keys(edit app: App) {
-  if app.draft is :wager(_) { handle_slip_keys(edit app) } else { handle_move_keys(edit app) }
-  if ui.is_pressed(:escape) { app.cancel() }
-  if ui.is_pressed(:char('l')) { app.shows_lookout = not app.shows_lookout }
-  if ui.is_pressed(:char('?')) { app.mode = :rules }
-}
-
-fn handle_slip_keys(edit app: App) {
-  for (key, rival) in slip.rival_keys {
-    if ui.is_pressed(:char(key)) { app.pick_rival(rival) }
-  }
-
-  for port in Port.all {
-    if ui.is_pressed(:char(slip.port_key(port))) { app.pick_port(port) }
-  }
-
-  if ui.is_pressed(:enter) { app.seal_slip() }
-}
-
-fn handle_move_keys(edit app: App) {
-  seen = app.seen()
-  for slot in cards.hand_slots(seen) {
-    if slot.card is some((id, _)) and ui.is_pressed(:char(slot.key)) { app.choose_from_hand(id) }
-  }
-
-  for slot in cards.barrel_slots(seen) {
-    if slot.card is some((id, _)) and ui.is_pressed(:char(slot.key)) { app.choose_from_barrel(id) }
-  }
-
-  if ui.is_pressed(:char('s')) { app.attempt(:sail) }
-  if ui.is_pressed(:char('w')) { app.attempt(:wait) }
-  if ui.is_pressed(:char('p')) { begin_wager(edit app) }
-}
-
-// The slip opens even if p comes early, or the keys that were meant for it would make a move.
-fn begin_wager(edit app: App) {
-  if app.seen().turns_left(:you) > 0 { hurry_rivals(edit app) }
-  app.open_slip()
-}
-
-fn pace_rivals(edit app: App) {
-  // A new name starts a new timer. Each move adds to the logbook, as each wager does, so every
-  // captain gets a whole pause.
-  if ui.after("entry {app.log.size}", rival_pause) { take_rival_turn(edit app) }
-  if ui.is_pressed(:char(' ')) { hurry_rivals(edit app) }
-}
-
-fn hurry_rivals(edit app: App) {
-  while app.rival_to_move() is not none { take_rival_turn(edit app) }
-}
-
-fn take_rival_turn(edit app: App) {
-  captain = app.rival_to_move() else return
-  while app.rival_to_move() == captain { app.advance_rival() }
 }
 
 fn draw_centered(edit frame: Frame, app: App) {
@@ -160,7 +62,7 @@ fn drawn(take frame: Frame, app: App) -> Frame {
 fn draw_board(edit frame: Frame, app: App) {
   seen = app.seen()
   draw_title(edit frame, seen)
-  if is_lookout_shown(app) {
+  if app.is_lookout_shown() {
     panel.draw_lookout(edit frame, seen)
   } else {
     panel.draw_captains(edit frame, seen)

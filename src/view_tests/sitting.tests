@@ -4,11 +4,12 @@ import extra/term_ui as ui
 import extra/tui { Frame, Run }
 import ../app { App }
 import ../outlook { Outlook }
+import ../pace { rival_pause }
 import ../rival
 import ../rules { Move }
 import ../samples { random_move }
 import ../screen/cards
-import ../view { prompt_row, rival_pause }
+import ../view { prompt_row }
 import ./reading { cells, log_window }
 
 pub data Sitting { app: App, session: ui.Session }

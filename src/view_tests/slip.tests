@@ -3,7 +3,7 @@ import random
 import ../app { App }
 import ../chart { Port }
 import ../mail { Captain }
-import ../view { rival_pause }
+import ../pace { rival_pause }
 import ../wager { SeenWager }
 import ./reading { log_window }
 import ./sitting { Sitting, down, escape, up }
