@@ -9,7 +9,8 @@ import ../rival
 import ../rules { Move }
 import ../samples { random_move }
 import ../screen/cards
-import ../view { prompt_row }
+import ../screen/footer { prompt_row }
+import ../view
 import ./reading { cells, log_window }
 
 pub data Sitting { app: App, session: ui.Session }
