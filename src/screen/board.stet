@@ -1,0 +1,59 @@
+// Puts the parts of the board together.
+import extra/tui { Frame, Style }
+import ../app { App }
+import ../chart { route_length }
+import ../outlook { Outlook }
+import ./cards
+import ./footer
+import ./ink
+import ./panel
+import ./reckoning
+import ./sea
+import ./slip
+
+pub fn draw(edit frame: Frame, app: App) {
+  seen = app.seen()
+  draw_title(edit frame, seen)
+  if app.is_lookout_shown() {
+    panel.draw_lookout(edit frame, seen)
+  } else {
+    panel.draw_captains(edit frame, seen)
+    panel.draw_log(edit frame, app.log, app.log_top)
+  }
+
+  if seen.is_over() {
+    draw_last_page(edit frame, app, seen)
+  } else {
+    draw_voyage(edit frame, app, seen)
+  }
+
+  footer.draw(edit frame, app, seen)
+}
+
+fn draw_title(edit frame: Frame, seen: Outlook) {
+  bar = Style { reverse: true }
+  ports = List.filled_by(route_length, leg => seen.route.port(leg).title)
+  frame.put(0, 0, "Your route: {ports.join(" > ")} ".pad_start(ink.board_columns), bar)
+  frame.put(1, 0, "THE ISLAND MAIL BARREL", Style { ..bar, bold: true })
+}
+
+fn draw_voyage(edit frame: Frame, app: App, seen: Outlook) {
+  sea.draw(edit frame, seen, app.ships_away())
+  match app.draft {
+    :nothing => cards.draw(edit frame, seen, swapping_in: none)
+    :swap(dropped) => cards.draw(edit frame, seen, swapping_in: dropped)
+    :wager(picks) => slip.draw(edit frame, seen, picks)
+  }
+
+  slip.draw_own_wagers(edit frame, seen)
+}
+
+fn draw_last_page(edit frame: Frame, app: App, seen: Outlook) {
+  routes = app.revealed_routes() else panic("the routes are revealed when a voyage ends")
+  sea.draw_revealed(edit frame, routes)
+  if app.shows_wagers {
+    reckoning.draw_wagers(edit frame, seen)
+  } else {
+    reckoning.draw(edit frame, seen, routes)
+  }
+}
