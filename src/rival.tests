@@ -1,7 +1,7 @@
 import random
 import ./chart { Route }
 import ./mail { Kind, Place }
-import ./postage
+import ./score
 import ./samples { letter_by, random_move }
 import ./voyage { Voyage, can_be_picked_up }
 import ./wake { Wake }
@@ -166,7 +166,7 @@ fn your_postage(strategy: fn(Outlook) -> Move) -> Int {
       game.play(captain, move) catch reason { panic("{reason.message}") }
     }
 
-    total += postage.earnings(game.outlook(:you), :you).total()
+    total += score.earnings(game.outlook(:you), :you).total()
   }
 
   total

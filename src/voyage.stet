@@ -6,7 +6,7 @@ import ./chart { Leg, Port, Route, port_count, route_count, route_length }
 import ./guess
 import ./mail { Captain, Kind, Letter, Place, captain_count }
 import ./outlook { Outlook, TurnsTaken, barrel_limit, hand_limit, hold_limit, turn_count }
-import ./postage
+import ./score
 import ./rules { Move }
 import ./wager { SeenWager, Wager }
 import ./wake { Wake, is_left_by }

@@ -203,13 +203,13 @@ test "at the end, a right wager wins 13d less its week, and a wrong one costs 2d
   var game = voyage_with([])
   for now in 1..=12 {
     if now == week { game.wager(:you, :bo, port) }
-    expect postage.earnings(game.outlook(:you), :you).total() == 0
+    expect score.earnings(game.outlook(:you), :you).total() == 0
     game.play_week(:wait)
   }
 
   seen = game.outlook(each(Captain.all))
   expect seen.wagers == [SeenWager { maker: :you, rival: :bo, week, port, payout: pence }]
-  expect Captain.all.map(captain => postage.earnings(seen, captain).total()) == [pence, 0, 0, 0]
+  expect Captain.all.map(captain => score.earnings(seen, captain).total()) == [pence, 0, 0, 0]
 }
 
 // Every pickup ends in a delivery, so a purser who pays at each pickup and wager should reach the
@@ -225,7 +225,7 @@ test "any voyage ends with the totals that a purser would have paid" (seed: u64,
       purses[Int(captain)] += if leg == 3 { 12 - turn / 4 } else { -2 }
     }
 
-    expect Captain.all.map(other => postage.standing(game.outlook(captain), other)) == for_pickups
+    expect Captain.all.map(other => score.standing(game.outlook(captain), other)) == for_pickups
 
     move = random_move(game.outlook(captain), edit rng)
     if move is :pick_up(id) {
@@ -243,8 +243,8 @@ test "any voyage ends with the totals that a purser would have paid" (seed: u64,
   expect game.revealed_routes() is not none
   for viewer in Captain.all {
     seen = game.outlook(viewer)
-    expect Captain.all.map(captain => postage.earnings(seen, captain).total()) == purses
-    expect Captain.all.map(captain => postage.standing(seen, captain)) == purses
+    expect Captain.all.map(captain => score.earnings(seen, captain).total()) == purses
+    expect Captain.all.map(captain => score.standing(seen, captain)) == purses
   }
 }
 

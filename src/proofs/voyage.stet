@@ -33,7 +33,7 @@ pub proof fn guesses_never_mislead(game: Voyage, watcher: Captain, ship: Captain
 // Whoever adds it up, a captain's postage is that on the delivered letters that they wrote or
 // carried. Their total adds each of their own wagers once, when the voyage is over and no sooner.
 pub proof fn totals_are_true(game: Voyage, viewer: Captain, captain: Captain) {
-  spec earned = postage.earnings(game.outlook(viewer), captain)
+  spec earned = score.earnings(game.outlook(viewer), captain)
   claim earned.postage() == game.letters.sum(letter => {
     if letter.place is :destination(carrier) and (carrier == captain or letter.writer == captain) {
       letter.kind.postage
@@ -58,7 +58,7 @@ pub proof fn only_wrong_wagers_cost(game: Voyage, viewer: Captain, captain: Capt
     if made.maker == captain { made.port == game.routes[Int(made.rival)].port(3) }
   }
 
-  spec earned = postage.earnings(game.outlook(viewer), captain)
+  spec earned = score.earnings(game.outlook(viewer), captain)
   claim earned.total() >= earned.postage()
 }
 
@@ -67,9 +67,9 @@ pub proof fn only_wrong_wagers_cost(game: Voyage, viewer: Captain, captain: Capt
 pub proof fn standings_are_true(game: Voyage, viewer: Captain, captain: Captain) {
   spec seen = game.outlook(viewer)
   claim if game.turns_taken < turn_count {
-    postage.standing(seen, captain) == game.letters.sum(letter => credit(letter, captain))
+    score.standing(seen, captain) == game.letters.sum(letter => credit(letter, captain))
   } else {
-    postage.standing(seen, captain) == postage.earnings(seen, captain).total()
+    score.standing(seen, captain) == score.earnings(seen, captain).total()
   }
 }
 
@@ -90,8 +90,8 @@ pub fn only_pickups_change_standings(
   captain: Captain,
 ) {
   claim if succeeds and game.turns_taken < turn_count {
-    postage.standing(game.outlook(:you), captain)
-      == postage.standing((old game).outlook(:you), captain)
+    score.standing(game.outlook(:you), captain)
+      == score.standing((old game).outlook(:you), captain)
         + gain((old game).letters, mover, move, captain)
   }
 

@@ -5,7 +5,7 @@ import ../guess
 import ../logbook
 import ../mail { Captain }
 import ../outlook { Outlook, Week, week_count }
-import ../postage
+import ../score
 import ./ink
 
 const left = 42
@@ -21,12 +21,12 @@ pub fn draw_captains(edit frame: Frame, seen: Outlook) {
     frame.put(left + 15, 1, " standing before wagers", ink.faint)
   }
 
-  front_runners = postage.front_runners(seen)
+  front_runners = score.front_runners(seen)
   for captain in Captain.all {
     row = 2 + Int(captain)
     if seen.turn() == captain { frame.put(left, row, ">", ink.strong_tint(captain)) }
     if front_runners.has(captain) { frame.put(left + 1, row, "*", ink.strong_tint(captain)) }
-    pence = "{postage.standing(seen, captain)}d"
+    pence = "{score.standing(seen, captain)}d"
     frame.put(
       left + 2,
       row,

@@ -3,7 +3,7 @@ import extra/tui { Frame }
 import ../chart { Port, route_length }
 import ../mail { Captain }
 import ../outlook { Outlook }
-import ../postage
+import ../score
 import ../voyage { Routes }
 import ./ink
 
@@ -20,11 +20,11 @@ pub fn draw(edit frame: Frame, seen: Outlook, routes: Routes) {
   ink.heading(edit frame, 0, top, ink.board_columns, "Every route revealed")
   frame.put(totals_column, top, " wrote carried wagers total ", ink.strong)
 
-  leaders = postage.leaders(seen)
-  for place, captain in postage.ranking(seen) {
+  winners = score.winners(seen)
+  for place, captain in score.ranking(seen) {
     row = top + 1 + 2 * place
     style = ink.strong_tint(captain)
-    frame.put(1, row, "{if leaders.has(captain) { "*" } else { " " }} {captain.title}", style)
+    frame.put(1, row, "{if winners.has(captain) { "*" } else { " " }} {captain.title}", style)
     for leg in 0..route_length {
       port = routes[Int(captain)].port(leg)
       column = route_column + leg * leg_width
@@ -33,7 +33,7 @@ pub fn draw(edit frame: Frame, seen: Outlook, routes: Routes) {
       frame.put(column, row + 1, landed_at(seen, captain, port), ink.faint)
     }
 
-    earned = postage.earnings(seen, captain)
+    earned = score.earnings(seen, captain)
     figures = "{earned.as_writer}d".pad_start(6)
       + "{earned.as_carrier}d".pad_start(8)
       + signed(earned.from_wagers).pad_start(7)
@@ -80,11 +80,11 @@ fn landed_at(seen: Outlook, carrier: Captain, port: Port) -> Text {
 }
 
 pub fn verdict(seen: Outlook) -> Text {
-  leaders = postage.leaders(seen)
-  pence = postage.earnings(seen, leaders[0]).total()
-  match leaders[..] {
+  winners = score.winners(seen)
+  pence = score.earnings(seen, winners[0]).total()
+  match winners[..] {
     [:you] => "You win, with {pence}d!"
     [winner] => "{winner.title} wins, with {pence}d."
-    else => "It's a tie at {pence}d: {leaders.map(captain => captain.title).join(", ")}."
+    else => "It's a tie at {pence}d: {winners.map(captain => captain.title).join(", ")}."
   }
 }

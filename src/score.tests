@@ -9,7 +9,7 @@ test "a delivery pays its writer and its carrier" {
   ])
   expect earnings(seen, :you) == Earnings { as_writer: 2, as_carrier: 5 }
   expect Captain.all.map(captain => earnings(seen, captain).total()) == [7, 5, 2, 0]
-  expect leaders(seen) == [:you]
+  expect winners(seen) == [:you]
 }
 
 test "a letter pays nothing until it's delivered" {
@@ -17,9 +17,9 @@ test "a letter pays nothing until it's delivered" {
   expect earnings(seen, each(Captain.all)).total() == 0
 }
 
-test "captains who tie share the lead" {
-  expect leaders(seeing([letter_by(:ada, :bill, :lima, :destination(:cruz))])) == [:ada, :cruz]
-  expect leaders(seeing([])).size == 4
+test "captains who tie share the win" {
+  expect winners(seeing([letter_by(:ada, :bill, :lima, :destination(:cruz))])) == [:ada, :cruz]
+  expect winners(seeing([])).size == 4
 }
 
 test "captains who tie are ranked in the order of their turns" {
@@ -36,7 +36,7 @@ test "wagers count toward the ranking and the winners" {
     ],
   }
 
-  expect ranking(seen) == [:bo, :ada, :cruz, :you] and leaders(seen) == [:bo]
+  expect ranking(seen) == [:bo, :ada, :cruz, :you] and winners(seen) == [:bo]
 }
 
 fn standings(seen: Outlook) -> List<Int> { Captain.all.map(captain => standing(seen, captain)) }

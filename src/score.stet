@@ -1,5 +1,5 @@
-// What deliveries and wagers pay. Totals are worked out from the letters and the wagers, so there's
-// no account to go wrong.
+// The score: what each captain has earned, who wins, and how they stand until then. It's all worked
+// out from the letters and the wagers, so there's no account to go wrong.
 import ./mail { Captain, Letter, captain_count }
 import ./outlook { Outlook }
 
@@ -75,7 +75,7 @@ pub fn ranking(seen: Outlook) -> List<Captain> {
 }
 
 // Returns the captains with the highest total. There are several after a tie.
-pub fn leaders(seen: Outlook) -> List<Captain> {
+pub fn winners(seen: Outlook) -> List<Captain> {
   claim every captain: Captain {
     result.has(captain) == every other: Captain { total_of(seen, other) <= total_of(seen, captain) }
   }
@@ -96,7 +96,8 @@ pub fn standing(seen: Outlook, captain: Captain) -> Int {
   earnings(with_holds_landed(seen), captain).total()
 }
 
-// Returns the captains with the highest standing, or nobody while all four are level.
+// Returns the captains who get the `*` beside the chart. They have the highest standing, unless all
+// four are level. Wagers may yet make someone else the winner.
 pub fn front_runners(seen: Outlook) -> List<Captain> {
   claim every captain: Captain {
     result.has(captain)
@@ -104,7 +105,7 @@ pub fn front_runners(seen: Outlook) -> List<Captain> {
         and any other: Captain { standing(seen, other) < standing(seen, captain) })
   }
 
-  highest = leaders(with_holds_landed(seen))
+  highest = winners(with_holds_landed(seen))
   if highest.size == captain_count { [] } else { highest }
 }
 
