@@ -10,15 +10,6 @@ pub fn Earnings.postage(self) -> Int { @as_writer + @as_carrier }
 
 pub fn Earnings.total(self) -> Int { @postage() + @from_wagers }
 
-// Returns what one letter has paid a captain.
-fn paid(letter: Letter, captain: Captain) -> Earnings {
-  :destination(carrier) = letter.place else return Earnings { as_writer: 0, as_carrier: 0 }
-  Earnings {
-    as_writer: if letter.writer == captain { letter.kind.postage } else { 0 },
-    as_carrier: if carrier == captain { letter.kind.postage } else { 0 },
-  }
-}
-
 pub fn earnings(seen: Outlook, captain: Captain) -> Earnings {
   // Each delivered letter pays its writer once and its carrier once, and nothing else pays postage.
   claim result.as_writer == seen.letters.sum(it => {
@@ -42,21 +33,19 @@ pub fn earnings(seen: Outlook, captain: Captain) -> Earnings {
     if wager.maker == captain and wager.payout is some(pence) { pence } else { 0 }
   })
 
-  Earnings {
-    as_writer: seen.letters.sum(it => if it is some(letter) {
-      paid(letter, captain).as_writer
-    } else {
-      0
-    }),
-    as_carrier: seen.letters.sum(it => if it is some(letter) {
-      paid(letter, captain).as_carrier
-    } else {
-      0
-    }),
-    from_wagers: seen.wagers.sum(wager => {
-      if wager.maker == captain and wager.payout is some(pence) { pence } else { 0 }
-    }),
+  var as_writer = 0, as_carrier = 0
+  for known in seen.letters {
+    letter = known else continue
+    :destination(carrier) = letter.place else continue
+    if letter.writer == captain { as_writer += letter.kind.postage }
+    if carrier == captain { as_carrier += letter.kind.postage }
   }
+
+  from_wagers = seen.wagers.sum(wager => {
+    if wager.maker == captain and wager.payout is some(pence) { pence } else { 0 }
+  })
+
+  Earnings { as_writer, as_carrier, from_wagers }
 }
 
 spec fn total_of(seen: Outlook, captain: Captain) -> Int {
