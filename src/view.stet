@@ -6,7 +6,7 @@ import extra/tui { Frame }
 import ./app { App, look_alike }
 import ./keys
 import ./screen/board
-import ./screen/ink { board_columns, board_rows }
+import ./screen/layout { board_columns, board_rows }
 import ./screen/rules_page
 
 // This runs again after every key or timer, so the state changes only inside a handler.

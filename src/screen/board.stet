@@ -1,11 +1,12 @@
 // Puts the parts of the board together.
-import extra/tui { Frame, Style }
+import extra/tui { Frame }
 import ../app { App }
 import ../chart { route_length }
 import ../outlook { Outlook }
 import ./cards
 import ./footer
 import ./ink
+import ./layout { board_columns, lower_row }
 import ./panel
 import ./reckoning
 import ./sea
@@ -31,10 +32,8 @@ pub fn draw(edit frame: Frame, app: App) {
 }
 
 fn draw_title(edit frame: Frame, seen: Outlook) {
-  bar = Style { reverse: true }
   ports = List.filled_by(route_length, leg => seen.route.port(leg).title)
-  frame.put(0, 0, "Your route: {ports.join(" > ")} ".pad_start(ink.board_columns), bar)
-  frame.put(1, 0, "THE ISLAND MAIL BARREL", Style { ..bar, bold: true })
+  ink.title_bar(edit frame, "Your route: {ports.join(" > ")}", ink.plain)
 }
 
 fn draw_voyage(edit frame: Frame, app: App, seen: Outlook) {
@@ -45,7 +44,18 @@ fn draw_voyage(edit frame: Frame, app: App, seen: Outlook) {
     :wager(picks) => slip.draw(edit frame, seen, picks)
   }
 
-  slip.draw_own_wagers(edit frame, seen)
+  draw_own_wagers(edit frame, seen)
+}
+
+// Lists the player's wagers on the line above the slip or the barrel, so they're always in view.
+fn draw_own_wagers(edit frame: Frame, seen: Outlook) {
+  own = seen.wagers
+    .filter(made => made.maker == seen.captain)
+    .filter_map(made => made.port.map(port => "{made.rival.title} {port.title}"))
+  if own.is_empty() { return }
+
+  text = " Your wagers: {own.join(", ")} "
+  frame.put(board_columns - 1 - text.size, lower_row, text, ink.tint(:you))
 }
 
 fn draw_last_page(edit frame: Frame, app: App, seen: Outlook) {

@@ -4,10 +4,14 @@ import ../mail { Captain, Letter, LetterId, captain_count }
 import ../outlook { Outlook, barrel_limit, hand_limit, hold_limit }
 import ../rules
 import ./ink
+import ./layout { board_columns, lower_row }
 
 const card_width = 10
-const barrel_row = 12
-const hand_row = 17
+const card_height = 4
+
+// Each of these has a heading, with a row of cards below it.
+const barrel_row = lower_row
+const hand_row = barrel_row + 1 + card_height
 
 // A place on the board for one card, and the key that chooses it.
 pub data Slot { key: Char, card: (LetterId, Letter)? }
@@ -32,7 +36,7 @@ table Look | top: (Str, Str) | bottom: (Str, Str) | across: Str | side: Str {
 }
 
 pub fn draw(edit frame: Frame, seen: Outlook, swapping_in: LetterId?) {
-  ink.heading(edit frame, 0, barrel_row, ink.board_columns, "In the barrel")
+  ink.heading(edit frame, 0, barrel_row, board_columns, "In the barrel")
   for at, slot in barrel_slots(seen) {
     is_inviting = slot.card is some((id, letter))
       and if swapping_in is none {
@@ -60,9 +64,10 @@ pub fn draw(edit frame: Frame, seen: Outlook, swapping_in: LetterId?) {
 }
 
 fn draw_slot(edit frame: Frame, column: Int, row: Int, slot: Slot, is_inviting: Bool) {
+  last_row = row + card_height - 1
   (_, letter) = slot.card else {
     frame.put(column, row, "╭        ╮", ink.faint)
-    frame.put(column, row + 3, "╰        ╯", ink.faint)
+    frame.put(column, last_row, "╰        ╯", ink.faint)
     return
   }
 
@@ -71,12 +76,12 @@ fn draw_slot(edit frame: Frame, column: Int, row: Int, slot: Slot, is_inviting: 
   text = Style { bold: is_inviting, dim: letter.place is :barrel and not is_inviting }
   edge = look.across.repeat(card_width - 2)
   frame.put(column, row, "{look.top.0}{edge}{look.top.1}", border)
-  frame.put(column, row + 3, "{look.bottom.0}{edge}{look.bottom.1}", border)
+  frame.put(column, last_row, "{look.bottom.0}{edge}{look.bottom.1}", border)
   for at, line in ["{letter.port.title}", "{letter.kind.title.pad_end(6)}{letter.kind.postage}d"] {
     frame.put(column, row + 1 + at, "{look.side}        {look.side}", border)
     frame.put(column + 1, row + 1 + at, line, text)
   }
 
   if letter.place is :hand | :barrel { frame.put(column + 1, row, "[{slot.key}]", text) }
-  if letter.place is not :hand { frame.put(column + 2, row + 3, letter.writer.title, border) }
+  if letter.place is not :hand { frame.put(column + 2, last_row, letter.writer.title, border) }
 }

@@ -5,11 +5,9 @@ import ../mail { Captain }
 import ../outlook { Outlook }
 import ../rules
 import ./ink
+import ./layout { keys_row, prompt_row }
 import ./reckoning
 import ./slip
-
-pub const prompt_row = 22
-const keys_row = 23
 
 // A key, and what it does.
 type Hint = (Text, Text)

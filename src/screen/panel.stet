@@ -3,27 +3,32 @@ import extra/tui { Frame, Style }
 import ../chart { Port }
 import ../guess
 import ../logbook
-import ../mail { Captain }
+import ../mail { Captain, captain_count }
 import ../outlook { Outlook, Week, week_count }
 import ../score
 import ./ink
+import ./layout { board_columns, lower_row, panel_column, upper_row }
 
-const left = 42
-const width = ink.board_columns - left
-const log_lines = 5
+const left = panel_column
+const width = board_columns - left
+const first_row = upper_row + 1
+
+// The logbook is below the four captains, and fills the rest of the panel.
+const log_heading_row = first_row + captain_count
+const log_lines = lower_row - log_heading_row - 1
 
 // Shows each captain's standing, and the ports that their cargo is for.
 pub fn draw_captains(edit frame: Frame, seen: Outlook) {
-  ink.heading(edit frame, left, 1, width, "Week {seen.week()} of {week_count}")
+  ink.heading(edit frame, left, upper_row, width, "Week {seen.week()} of {week_count}")
   if seen.is_over() {
-    frame.put(left + 17, 1, " standing and cargo ", ink.faint)
+    frame.put(left + 17, upper_row, " standing and cargo ", ink.faint)
   } else {
-    frame.put(left + 15, 1, " standing before wagers", ink.faint)
+    frame.put(left + 15, upper_row, " standing before wagers", ink.faint)
   }
 
   front_runners = score.front_runners(seen)
   for captain in Captain.all {
-    row = 2 + Int(captain)
+    row = first_row + Int(captain)
     if seen.turn() == captain { frame.put(left, row, ">", ink.strong_tint(captain)) }
     if front_runners.has(captain) { frame.put(left + 1, row, "*", ink.strong_tint(captain)) }
     pence = "{score.standing(seen, captain)}d"
@@ -41,18 +46,25 @@ pub fn draw_captains(edit frame: Frame, seen: Outlook) {
 
 // `top` is the first row to show, or none for the newest rows.
 pub fn draw_log(edit frame: Frame, log: [logbook.Entry], top: Size?) {
-  ink.heading(edit frame, left, 6, width, "Logbook")
+  ink.heading(edit frame, left, log_heading_row, width, "Logbook")
   rows = log_rows(log)
   bottom = (top else newest_top(rows)) + log_lines
 
   // With `rows[top..]` here, screen_keeps_secrets isn't proved.
   shown = rows.first_items(bottom).last_items(log_lines)
-  for at, row in shown { frame.put(left + 1, 7 + at, row.text, row.style) }
+  for at, row in shown {
+    frame.put(left + 1, log_heading_row + 1 + at, row.text, row.style)
+  }
 
   // The first row's own week mark may be out of sight.
   first = shown.first() else return
-  frame.put(left + 10, 6, "from week {first.week} ", ink.plain)
-  frame.put(left + 26, 6, if top is none { " ↑↓ scroll " } else { " ↓ for more " }, ink.plain)
+  frame.put(left + 10, log_heading_row, "from week {first.week} ", ink.plain)
+  frame.put(
+    left + 26,
+    log_heading_row,
+    if top is none { " ↑↓ scroll " } else { " ↓ for more " },
+    ink.plain,
+  )
 }
 
 // Returns the new `top` for `draw_log`. Scrolling stops at both ends.
@@ -85,11 +97,14 @@ fn log_rows(log: [logbook.Entry]) -> List<LogRow> {
 
 // The lookout gives the odds that the computer captains go by, for a player who wants the help.
 pub fn draw_lookout(edit frame: Frame, seen: Outlook) {
-  ink.heading(edit frame, left, 1, width, "Week {seen.week()}")
-  for port in Port.all { frame.put(left + 1, 2 + Int(port), port.title, ink.plain) }
+  ink.heading(edit frame, left, upper_row, width, "Week {seen.week()}")
+  for port in Port.all {
+    frame.put(left + 1, first_row + Int(port), port.title, ink.plain)
+  }
+
   for at, captain in Captain.all.filter(captain => captain != seen.captain) {
     column = left + 11 + 9 * at
-    frame.put(column, 1, " {captain.title} ", ink.strong_tint(captain))
+    frame.put(column, upper_row, " {captain.title} ", ink.strong_tint(captain))
     for port in Port.all {
       chance = guess.chance_bound_for(seen.wake(captain), port)
       text = if chance == 0 {
@@ -99,7 +114,7 @@ pub fn draw_lookout(edit frame: Frame, seen: Outlook) {
       }
 
       style = if chance > 50 { ink.strong_tint(captain) } else { ink.tint(captain) }
-      frame.put(column, 2 + Int(port), text, style)
+      frame.put(column, first_row + Int(port), text, style)
     }
   }
 }

@@ -6,8 +6,8 @@ import ../outlook { Outlook }
 import ../score
 import ../voyage { Routes }
 import ./ink
+import ./layout { board_columns, lower_row }
 
-const top = 12
 const route_column = 10
 const leg_width = 11
 const totals_column = 52
@@ -17,12 +17,12 @@ const wager_rows = 6
 const wager_width = 40
 
 pub fn draw(edit frame: Frame, seen: Outlook, routes: Routes) {
-  ink.heading(edit frame, 0, top, ink.board_columns, "Every route revealed")
-  frame.put(totals_column, top, " wrote carried wagers total ", ink.strong)
+  ink.heading(edit frame, 0, lower_row, board_columns, "Every route revealed")
+  frame.put(totals_column, lower_row, " wrote carried wagers total ", ink.strong)
 
   winners = score.winners(seen)
   for place, captain in score.ranking(seen) {
-    row = top + 1 + 2 * place
+    row = lower_row + 1 + 2 * place
     style = ink.strong_tint(captain)
     frame.put(1, row, "{if winners.has(captain) { "*" } else { " " }} {captain.title}", style)
     for leg in 0..route_length {
@@ -44,7 +44,7 @@ pub fn draw(edit frame: Frame, seen: Outlook, routes: Routes) {
   stranded = seen.letters_in(:barrel).size
   frame.put(
     3,
-    top + 9,
+    lower_row + 9,
     "{stranded.with_noun("letter", "letters")} left in the barrel, for the next ship.",
     ink.faint,
   )
@@ -52,19 +52,22 @@ pub fn draw(edit frame: Frame, seen: Outlook, routes: Routes) {
 
 // Lists the wagers in the order that they were made.
 pub fn draw_wagers(edit frame: Frame, seen: Outlook) {
-  ink.heading(edit frame, 0, top, ink.board_columns, "Every wager settled")
-  if seen.wagers.is_empty() { frame.put(3, top + 2, "Nobody made a wager.", ink.plain) }
+  ink.heading(edit frame, 0, lower_row, board_columns, "Every wager settled")
+  if seen.wagers.is_empty() {
+    frame.put(3, lower_row + 2, "Nobody made a wager.", ink.plain)
+  }
+
   for at, made in seen.wagers {
     (some(port), some(pence)) = (made.port, made.payout) else panic("the voyage is over")
     (column, row) = (2 + at / wager_rows * wager_width, at % wager_rows)
     if row == 0 {
-      frame.put(column, top + 1, "week  maker  rival  port      result", ink.strong)
+      frame.put(column, lower_row + 1, "week  maker  rival  port      result", ink.strong)
     }
 
     captains = "{made.maker.title.pad_end(7)}{made.rival.title.pad_end(7)}"
     outcome = "{port.title.pad_end(10)}{signed(pence).pad_start(6)}"
     line = "{"{made.week}".pad_start(4)}  {captains}{outcome}"
-    frame.put(column, top + 2 + row, line, ink.tint(made.maker))
+    frame.put(column, lower_row + 2 + row, line, ink.tint(made.maker))
   }
 }
 

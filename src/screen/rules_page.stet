@@ -1,8 +1,11 @@
 // How to play.
-import extra/tui { Frame, Style }
+import extra/tui { Frame }
 import ../outlook { barrel_limit, hand_limit, hold_limit, week_count }
 import ../wager
 import ./ink
+import ./layout { board_columns, keys_row, upper_row }
+
+const text_column = 11
 
 // A line that continues a topic has no label.
 const lines: List<(Text, Text)> = [
@@ -31,18 +34,14 @@ const lines: List<(Text, Text)> = [
 ]
 
 pub fn draw(edit frame: Frame) {
-  frame.put(0, 0, " THE ISLAND MAIL BARREL".pad_end(ink.board_columns), Style {
-    reverse: true,
-    bold: true,
-  })
-
+  ink.title_bar(edit frame, "", ink.strong)
   for at, (label, text) in lines {
-    frame.put(1, 1 + at, label, ink.strong_tint(:you))
-    frame.put(11, 1 + at, text, ink.plain)
+    frame.put(1, upper_row + at, label, ink.strong_tint(:you))
+    frame.put(text_column, upper_row + at, text, ink.plain)
   }
 
-  frame.put(11, ink.board_rows - 1, "Press Enter to play.", ink.strong_tint(:you))
+  frame.put(text_column, keys_row, "Press Enter to play.", ink.strong_tint(:you))
 }
 
-expect lines.all(((_, text)) => 11 + text.size <= ink.board_columns)
-expect lines.size <= ink.board_rows - 2
+expect lines.all(((_, text)) => text_column + text.size <= board_columns)
+expect upper_row + lines.size <= keys_row

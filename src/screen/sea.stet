@@ -5,8 +5,7 @@ import ../mail { Captain }
 import ../outlook { Outlook }
 import ../voyage { Routes }
 import ./ink
-
-const top = 1
+import ./layout { upper_row }
 
 // The column and row of the middle of each port's name. Its marks go just below.
 table position(port: Port) -> (Int, Int) {
@@ -48,7 +47,7 @@ pub fn draw(edit frame: Frame, seen: Outlook, away: [Captain]) {
   draw_scenery(edit frame)
   for captain in Captain.all {
     if away.has(captain) { continue }
-    frame.put_row(island_column + 4 * Int(captain), top + anchorage_row, [ship(captain)])
+    frame.put_row(island_column + 4 * Int(captain), upper_row + anchorage_row, [ship(captain)])
   }
 
   for port in Port.all {
@@ -56,7 +55,7 @@ pub fn draw(edit frame: Frame, seen: Outlook, away: [Captain]) {
     draw_port(edit frame, port, seen.is_bound_for(port), marks)
   }
 
-  frame.put_row(1, top + 10, [
+  frame.put_row(1, upper_row + 10, [
     Run { text: "1-4", style: ink.strong_tint(:you) },
     Run { text: " your route  ", style: ink.faint },
     Run { text: "A", style: ink.strong_tint(:ada) },
@@ -80,26 +79,26 @@ pub fn draw_revealed(edit frame: Frame, routes: Routes) {
 }
 
 fn draw_scenery(edit frame: Frame) {
-  for row, line in water { frame.put(0, top + row, line, Style { color: :blue }) }
+  for row, line in water { frame.put(0, upper_row + row, line, Style { color: :blue }) }
   for row, line in island {
-    frame.put(island_column, top + 2 + row, line, Style { color: :green })
+    frame.put(island_column, upper_row + 2 + row, line, Style { color: :green })
   }
 
   for row, line in barrel {
-    frame.put(island_column + 9, top + 2 + row, line, Style { color: :red, bold: true })
+    frame.put(island_column + 9, upper_row + 2 + row, line, Style { color: :red, bold: true })
   }
 }
 
 fn draw_port(edit frame: Frame, port: Port, is_highlighted: Bool, marks: [Run]) {
   (middle, row) = position(port)
   style = if is_highlighted { ink.strong_tint(:you) } else { ink.plain }
-  frame.put(middle - port.title.size / 2 - 1, top + row, " {port.title} ", style)
+  frame.put(middle - port.title.size / 2 - 1, upper_row + row, " {port.title} ", style)
 
   // Four ships in one port have to crowd together.
   gap = if marks.sum(mark => mark.text.size + 1) > 12 { 0 } else { 1 }
   var column = middle - marks.sum(mark => mark.text.size + gap) / 2
   for mark in marks {
-    frame.put(column, top + row + 1, mark.text + " ".repeat(gap), mark.style)
+    frame.put(column, upper_row + row + 1, mark.text + " ".repeat(gap), mark.style)
     column += mark.text.size + gap
   }
 }

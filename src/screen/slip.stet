@@ -6,8 +6,8 @@ import ../mail { Captain }
 import ../outlook { Outlook }
 import ../wager
 import ./ink
+import ./layout { board_columns, lower_row }
 
-const top = 12
 const first_column = 9
 const rival_width = 24
 const port_width = 14
@@ -18,24 +18,26 @@ pub const rival_keys: List<(Char, Captain)> = [('a', :ada), ('b', :bo), ('c', :c
 pub fn port_key(port: Port) -> Char { Char("1234567890"[Int(port)]) }
 
 pub fn draw(edit frame: Frame, seen: Outlook, slip: Slip) {
-  ink.heading(edit frame, 0, top, ink.board_columns, "Wager slip")
-  frame.put(2, top + 2, "Rival", ink.strong)
+  ink.heading(edit frame, 0, lower_row, board_columns, "Wager slip")
+  frame.put(2, lower_row + 2, "Rival", ink.strong)
   for at, (key, rival) in rival_keys {
     label = "[{key}] {rival.title}{if seen.has_wagered_on(rival) { " (sealed)" } else { "" }}"
     column = first_column + at * rival_width
-    draw_choice(edit frame, column, top + 2, label, ink.tint(rival), slip.rival == rival)
+    draw_choice(edit frame, column, lower_row + 2, label, ink.tint(rival), slip.rival == rival)
   }
 
-  frame.put(2, top + 4, "Home", ink.strong)
+  frame.put(2, lower_row + 4, "Home", ink.strong)
   for at, port in Port.all {
-    (column, row) = (first_column + at % ports_per_row * port_width, top + 4 + at / ports_per_row)
+    (column, row) =
+      (first_column + at % ports_per_row * port_width, lower_row + 4 + at / ports_per_row)
     label = "[{port_key(port)}] {port.title}"
     draw_choice(edit frame, column, row, label, ink.plain, slip.port == port)
   }
 
   stakes = "wins {wager.winnings(seen.week())}d if it's right, and costs {wager.forfeit}d"
-  frame.put(2, top + 7, "A wager made in week {seen.week()} {stakes} if it's wrong.", ink.plain)
-  frame.put(2, top + 8, "It's final, and it doesn't use your turn.", ink.plain)
+  terms = "A wager made in week {seen.week()} {stakes} if it's wrong."
+  frame.put(2, lower_row + 7, terms, ink.plain)
+  frame.put(2, lower_row + 8, "It's final, and it doesn't use your turn.", ink.plain)
 }
 
 // A pick has an arrow too, so that it doesn't depend on styles.
@@ -55,15 +57,4 @@ pub fn prompt(slip: Slip) -> Text {
   rival = slip.rival else return "Whose home will you name? Pick a rival."
   port = slip.port else return "Where does {rival.title}'s route end? Pick a port."
   "Press Enter to wager that {rival.title}'s home is {port.title}."
-}
-
-// Lists the player's wagers on the line above the slip or the barrel, so they're always in view.
-pub fn draw_own_wagers(edit frame: Frame, seen: Outlook) {
-  own = seen.wagers
-    .filter(made => made.maker == seen.captain)
-    .filter_map(made => made.port.map(port => "{made.rival.title} {port.title}"))
-  if own.is_empty() { return }
-
-  text = " Your wagers: {own.join(", ")} "
-  frame.put(ink.board_columns - 1 - text.size, top, text, ink.tint(:you))
 }

@@ -2,7 +2,7 @@
 import random
 import ../mail { Captain }
 import ../samples { random_move }
-import ../screen/footer { prompt_row }
+import ../screen/layout { prompt_row }
 import ./ledger { net, purse }
 import ./reading { standings }
 import ./sitting { Sitting, keys_for, random_wager_keys }

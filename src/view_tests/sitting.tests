@@ -9,7 +9,7 @@ import ../rival
 import ../rules { Move }
 import ../samples { random_move }
 import ../screen/cards
-import ../screen/footer { prompt_row }
+import ../screen/layout { prompt_row }
 import ../view
 import ./reading { cells, log_window }
 
