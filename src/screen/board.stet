@@ -6,7 +6,7 @@ import ../outlook { Outlook }
 import ./cards
 import ./footer
 import ./ink
-import ./layout { board_columns, lower_row }
+import ./layout { lower_row }
 import ./panel
 import ./reckoning
 import ./sea
@@ -55,7 +55,7 @@ fn draw_own_wagers(edit frame: Frame, seen: Outlook) {
   if own.is_empty() { return }
 
   text = " Your wagers: {own.join(", ")} "
-  frame.put(board_columns - 1 - text.size, lower_row, text, ink.tint(:you))
+  ink.heading_note(edit frame, lower_row, text, ink.tint(:you), :inset)
 }
 
 fn draw_last_page(edit frame: Frame, app: App, seen: Outlook) {

@@ -24,8 +24,28 @@ pub fn title_bar(edit frame: Frame, note: Str, style: Style) {
   frame.put(1, title_row, "THE ISLAND MAIL BARREL", Style { ..strong, reverse: true })
 }
 
-// Draws a line with a title on it.
-pub fn heading(edit frame: Frame, column: Int, row: Int, width: Size, title: Str) {
+// Draws a line with a title on it, and any `detail` just after that.
+pub fn heading(
+  edit frame: Frame,
+  column: Int,
+  row: Int,
+  width: Size,
+  title: Str,
+  detail: Str = "",
+) {
   frame.put(column, row, "─".repeat(width), faint)
-  frame.put(column + 1, row, " {title} ", strong)
+  label = " {title} "
+  frame.put(column + 1, row, label, strong)
+  if not detail.is_empty() {
+    frame.put(column + 1 + label.char_count(), row, "{detail} ", plain)
+  }
+}
+
+// Where a note on a heading ends: one cell short of the board's right edge, or against it.
+pub type Margin = inset | flush
+
+// Writes at the right end of a heading that reaches the board's edge.
+pub fn heading_note(edit frame: Frame, row: Int, note: Str, style: Style, margin: Margin) {
+  end = if margin is :inset { board_columns - 1 } else { board_columns }
+  frame.put(end - note.char_count(), row, note, style)
 }

@@ -21,9 +21,9 @@ const log_lines = lower_row - log_heading_row - 1
 pub fn draw_captains(edit frame: Frame, seen: Outlook) {
   ink.heading(edit frame, left, upper_row, width, "Week {seen.week()} of {week_count}")
   if seen.is_over() {
-    frame.put(left + 17, upper_row, " standing and cargo ", ink.faint)
+    ink.heading_note(edit frame, upper_row, " standing and cargo ", ink.faint, :inset)
   } else {
-    frame.put(left + 15, upper_row, " standing before wagers", ink.faint)
+    ink.heading_note(edit frame, upper_row, " standing before wagers", ink.faint, :flush)
   }
 
   front_runners = score.front_runners(seen)
@@ -46,7 +46,6 @@ pub fn draw_captains(edit frame: Frame, seen: Outlook) {
 
 // `top` is the first row to show, or none for the newest rows.
 pub fn draw_log(edit frame: Frame, log: [logbook.Entry], top: Size?) {
-  ink.heading(edit frame, left, log_heading_row, width, "Logbook")
   rows = log_rows(log)
   bottom = (top else newest_top(rows)) + log_lines
 
@@ -57,14 +56,15 @@ pub fn draw_log(edit frame: Frame, log: [logbook.Entry], top: Size?) {
   }
 
   // The first row's own week mark may be out of sight.
-  first = shown.first() else return
-  frame.put(left + 10, log_heading_row, "from week {first.week} ", ink.plain)
-  frame.put(
-    left + 26,
-    log_heading_row,
-    if top is none { " ↑↓ scroll " } else { " ↓ for more " },
-    ink.plain,
-  )
+  detail: Text = if shown.first() is some(first) { "from week {first.week}" } else { "" }
+  ink.heading(edit frame, left, log_heading_row, width, "Logbook", detail)
+  if shown.is_empty() { return }
+
+  if top is none {
+    ink.heading_note(edit frame, log_heading_row, " ↑↓ scroll ", ink.plain, :inset)
+  } else {
+    ink.heading_note(edit frame, log_heading_row, " ↓ for more ", ink.plain, :flush)
+  }
 }
 
 // Returns the new `top` for `draw_log`. Scrolling stops at both ends.
