@@ -1,6 +1,23 @@
 # The Island Mail Barrel
 
-A card game for the terminal. You can't carry your own letters, so you work out where three computer captains are bound from the mail that they take, leave letters that they'll want, and wager on where they'll end. A voyage takes about five minutes.
+The Island Mail Barrel is a card game that you play in a terminal, against three computer captains. You can't carry your own letters, so you work out where your rivals are bound from the mail that they take, leave letters that they'll want, and wager on where they'll end. A voyage takes about five minutes.
+
+## Running it
+You need Stet to build the game, and a window of at least 80 by 24 to play it.
+
+    stet build
+    tmp/main --seed 7
+
+A seed always deals the same voyage. If you leave `--seed` out, the deal is random.
+
+The game opens on its rules. To try it with seed 7:
+1. Press Enter to start.
+2. Press `c` to take Ada's bill for Lima, and Space to hurry your rivals through their turns.
+3. Press `g` to take Cruz's poem for Manila, and Space.
+4. Press `s` to sail to Lima and deliver the bill, and Space.
+5. Press `p`, `b`, `9` and Enter to wager that Bo's home is Honolulu.
+
+You'll then see this:
 
 ```
  THE ISLAND MAIL BARREL         Your route: Lima > Acapulco > Honolulu > Manila
@@ -29,14 +46,6 @@ A card game for the terminal. You can't carry your own letters, so you work out 
  1-5 drop  c-h take  s sail to Acapulco  w wait  l lookout  ? rules  q quit
 ```
 
-## Running it
-
-    stet build
-    tmp/main              # a new voyage
-    tmp/main --seed 7     # the same deal every time
-
-It needs a window of at least 80 by 24.
-
 ## Playing
 Ten ports lie in a ring around the island. Each ship has a secret route of four, which keeps going one way around and never skips more than one port at a time. So a pickup or a sailing tells you something about the ports nearby, too.
 
@@ -51,7 +60,7 @@ A delivery pays the letter's postage, 2d to 5d, to both its writer and its carri
 
 Your fourth port is home, and you only go there after the last week, when every ship finishes its route and delivers all that it holds.
 
-`l` shows the lookout's odds, which are the guesses that the computer captains leave mail by. Up and Down scroll the logbook, during the voyage and after it. Space hurries the rivals' turns, `?` shows the rules, `q` quits, and `n` starts another voyage once this one is over.
+`l` shows the lookout's odds, which are the guesses that the computer captains leave mail by. Up and Down scroll the logbook, during the voyage and after it. Space hurries the rivals' turns, `?` shows the rules, and `q` quits. Once a voyage is over, `n` starts the one whose seed is one higher.
 
 ### Standings
 Beside the chart is each captain's standing, and the ports that their cargo is for. A standing is the total they'd finish with if the voyage ended now, leaving out wagers that are still sealed. Every letter in a hold is sure to be delivered, so it counts for its writer and its carrier as soon as it's picked up, and landing it adds nothing more. Letters in hands and in the barrel count for nothing.
@@ -76,53 +85,26 @@ Computer captains wager too, on you and on each other. A port's chance is the sh
 | Cruz | a certainty |
 
 ## What's proved
-**Letters and moves**
-- Every letter is in exactly one hand, barrel, hold or destination. No move loses or rewrites one, and a delivery is final.
-- A drop, a swap or a pickup moves only the letters that were chosen. Sailing delivers just that ship's mail for its next port, the last move of the voyage delivers what's left in the holds, and nothing else delivers. New letters are only written in port, where they fill the hand.
-- Nobody carries their own letter, and no hand, hold or share of the barrel goes over its limit. A letter in a hold is for a port that's ahead of that ship.
-- Every legal move is accepted, and no other. A refused move changes nothing in the voyage or the logbook, and leaves a half-chosen swap waiting.
-- Captains move in turn, the one whose turn it is always has a move, and each move brings the end one turn closer. A voyage changes only by moves and wagers, and each gets one entry in the logbook. The next voyage is the deal of the next seed, with an empty logbook and no wagers.
+`stet prove` proves these for every deal and every way of playing it.
 
-**Wagers**
-- A wager is accepted just when it's its maker's turn, and it's their first on that rival. It's recorded as it was made, and never changes. A refusal leaves the slip as it was.
-- It doesn't use the turn, and it changes no letter, postage, guess or later deal of letters.
-- It pays nothing until the voyage ends. Then it's settled against the real route, for 13d less its week or a loss of 2d.
+- **Letters.** Every letter is in exactly one hand, barrel, hold or destination, and none is lost or rewritten. Each goes just where the rules above send it, so nobody carries their own, and no hand, hold or share of the barrel goes over its limit.
+- **Turns.** Every legal move or wager is accepted, and no other. Each gets one entry in the logbook. Captains move in turn, always have a move, and bring the end closer with each one. A refusal changes nothing in the voyage or the logbook, and leaves a half-chosen swap or the slip's picks as they were.
+- **Wagers.** A wager is final, and changes no letter, postage, guess or turn. It pays nothing until the end, when it's settled against the real route.
+- **Scores.** Totals and standings are exactly the sums described above, with each letter and wager counted once. The ranking, the winners and who gets the `*` follow from them.
+- **Guesses.** The lookout's odds are the share of the routes fitting a ship's pickups and sailings that have the port still ahead, rounded up. They're never 0 for a port that's really ahead.
+- **Computer captains.** They don't peek, since each chooses from its own view. Each makes an allowed move that it values most, leaves only the letter that its guesses favor most, and wagers on a likeliest port just when the table above says to.
+- **Secrets.** Until the voyage ends, the screen doesn't show the seed, rivals' routes, hands or sealed ports, or whether any wager is right. Two games that differ only in those draw the same screen, cell for cell, and the logbook and refusals give nothing more away.
 
-**Totals**
-- A captain's total is exactly the postage on the delivered letters that they wrote or carried, plus each of their own settled wagers, once. Nothing starts out delivered.
-- A captain who has made no wrong wager keeps all their postage, whatever the others wager.
-- The ranking has each captain once, in order of their totals, and the winners are exactly those with the most.
-
-**Standings**
-- While the voyage lasts, a captain's standing is exactly the postage on the letters that they wrote or carried, in holds or delivered, each counted once. Wagers don't affect it.
-- Until the voyage's last move, a pickup adds its postage to the standings of its writer and its carrier, and no other move changes any.
-- Once the voyage is over, each standing is that captain's final total.
-- The captains who get the `*` are exactly those with the highest standing, unless all four are level, when nobody does. Drawing it is only tested.
-
-**Guesses and computer captains**
-- The evidence about a ship is exactly its pickups and sailings. Of the routes that fit those, a guess is the share that have the port still ahead, rounded up. It's never 0 for a port that's really ahead.
-- Computer captains don't peek. Each chooses its wagers and then its move from its own view, which leaves out rivals' routes, hands and sealed ports, and letters that are yet to be dealt.
-- A computer captain always makes an allowed move, and one that it values most. Rivals' letters affect that value only through the pickups that it saw, or when it would pick one up itself. Wagers don't affect it.
-- It rates each of its letters by the postage and its guesses about the rivals who could take it in time. It leaves only its best, takes back only its worst, and doesn't wait when it could leave better mail. Finding those rivals is only tested.
-- It only leaves mail for a port that some rival with a turn left may be bound for.
-- It wagers on a likeliest port, just when the exact chance is good enough for that captain, and in seating order. That chance comes from pickups and sailings alone, and never from anyone's wagers.
-
-**Secrets**
-- The real routes are revealed when the voyage ends, and no sooner.
-- Until then, the screen doesn't show the seed, rivals' routes, hands or sealed ports, or whether any wager is right. Two games that differ only in those draw the same screen, cell for cell.
-- The logbook and refusals give nothing more away. Two deals that show you the same route and letters look the same for as long as you see the same moves, letters, ports and wagers in both.
-
-## Where the proofs stop
-- A secret that isn't shown can still be worked out. Computer captains wager by the rule above, so the same sums give you their sealed ports, and Cruz's wagers are always right. And `n` deals the seed after the one that you've just been shown, so you could look that deal up with `--seed`.
+### Where the proofs stop
+- A secret that isn't shown can still be worked out. Computer captains wager by the table above, so the same sums give you their sealed ports, and Cruz's wagers are always right. The last page shows the seed, so you could look up the next deal with `--seed`.
 - The proofs take the limits, the twelve weeks, the postage rates and the ports of each route from the same definitions as the game does. Tests check those against this page.
 - They stop short of the keyboard and the timers, and they don't say that the screen is right, only that it keeps secrets.
 - They're about calls that return. Choosing a computer captain's move is proved not to crash. Elsewhere, indexes and assumptions such as "everyone sees a dropped letter" are checked as the game runs.
 
 ## What's only tested
-- That the deal is even, and the shape of all 160 routes.
-- That 100% means certain.
-- That a tie between homes goes to the alphabetically first, and that computer captains break ties between moves as they would with no wagers. Whole voyages are compared with a slow model of their wagers.
-- That a computer captain sees a use in leaving a letter just when a rival could pick it up, going by their turns and the room in their hold. That's compared with playing the voyage out.
-- How computer captains weigh pickups and sailings against drops, that rivals' other mail doesn't break their ties, and that they earn more by watching.
-- That keys, pauses and the letters that you're dealt in port give no secret away. Two voyages with different secrets are played side by side, and their whole screens are compared after every key and move.
-- The rest of the interface: that each legal move and wager can be typed, that `p` opens the slip whenever you have a turn to come, that no key makes a move while it's open, that a refused key changes nothing on the screen but the message, that rivals take their turns, the cards and the chart's marks, the logbook's words and scrolling, the odds, standings, wagers, revealed routes, totals and winners as they're shown, quitting, choosing a seed, and that `n` only works once a voyage is over.
+`stet test --scripts` checks the rest, by examples and by random voyages.
+
+- **The deal and the odds.** Tests check that the deal is even, that all 160 routes have the right shape, and that 100% means certain.
+- **Computer captains' judgment.** Tests cover how they find the rivals who could take a letter in time, how they weigh one kind of move against another, and how they break ties between moves or homes. They also check that watching rivals earns more.
+- **The keys and the screen.** Tests type moves and wagers, and read back the cards, chart, logbook, odds, standings and last pages. They check that no key makes a move while the slip is open, that a refused key changes only the message, and that pausing, quitting, seeds and `n` work as described.
+- **Secrets in play.** Two voyages with different secrets are played side by side, to check that keys, pauses and the letters that you're dealt in port give none away.
