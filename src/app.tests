@@ -65,7 +65,7 @@ test "computer captains wager as the model does, and move as they would with no 
     == expected
 }
 
-// The rest lets the tests in view.tests keep a twin of a game, which has other secrets.
+// The rest lets the tests in view_tests look behind a game, and keep a twin with other secrets.
 pub fn outlook_of(app: App, captain: Captain) -> Outlook { app.voyage.outlook(captain) }
 
 // Makes a move that the computer captain may not have chosen.

@@ -1,6 +1,6 @@
 // Types into the built program, PROGRAM, on a terminal of its own, and checks what it draws.
 //
-// It makes two wagers and waits out one voyage. The tests in src/view.tests cover the other moves.
+// It makes two wagers and waits out one voyage. The tests in src/view_tests cover the other moves.
 import exec
 import net
 import settings

@@ -6,7 +6,7 @@ import ../rival
 import ./reading { marks_at }
 import ./sitting { Sitting, keys_for }
 
-test "l swaps the logbook for the lookout's guesses" {
+test "l swaps the logbook for the lookout" {
   var game = Sitting.new()
   screen = game.press("c l")
   expect screen.contains("Monterey  100% ■■■  50% ■    40% ■")
